@@ -1,0 +1,23 @@
+# Notes
+
+## Open questions about the spec
+- **Which automatic forecast is an edit's rival?** We take the latest one issued at or before the
+  edit, since that's the one the forecaster could see. If it was edited several times, only the last
+  edit counts, or the automatic forecast would count twice.
+- **Is a forecast issued at the very instant its day begins late?** The spec says "after", so it's
+  scored, as 0 days ahead.
+- **Can a forecast's issue time be trusted?** We trust it, so that archives can be loaded. A backdated
+  forecast isn't noticed.
+- **What is rain?** We take at least 0.2 mm in the local day.
+- **Is a day with a gap wet, if it rained in the other hours?** It isn't scored. Scoring such days
+  only when they're wet would make rain look more common than it is.
+- **What if a zone's midnight isn't on a UTC hour, as in India?** Readings are for whole UTC hours,
+  and an hour belongs to the local day in which it begins. So that day is observed from 00:30 to 00:30.
+
+## Rules that must always hold
+1. A forecast issued after its day began is never scored.
+2. A missing observation never counts as dry weather: a day is scored only when all its hours are in.
+3. Rivals are compared only on the cases that they share.
+4. Each prediction counts once, however often it's loaded or its observations are corrected.
+5. A station's latest word stands, in whatever order the files arrive.
+6. A run stores everything that it was given, or nothing.
