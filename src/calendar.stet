@@ -1,0 +1,38 @@
+// Local days, and the hours that make them up.
+import time { Date }
+import zone { Zone }
+
+// A whole hour of UTC, numbered from the one that began 1970.
+pub type Hour = Int
+
+// A date that has a day before it and a day after it.
+pub type InnerDate = Date where 1 <= it.year <= 9998, "must be in the years 1 to 9998"
+
+const micros_per_hour = 3_600_000_000
+
+// Returns none unless `end` is on a whole hour of UTC.
+pub fn hour_ending(end: Moment) -> Hour? {
+  if end.micros() % micros_per_hour == 0 { end.micros() / micros_per_hour - 1 } else { none }
+}
+
+pub fn end_of(hour: Hour) -> Moment { Moment.epoch() + 1h * (hour + 1) }
+
+pub fn day_before(date: InnerDate) -> Date {
+  date.plus_days(-1) else panic("an inner date has a day before it")
+}
+
+// Returns the hours that begin on this local date. That's usually 24, but not when the clocks
+// change, and a date that the zone skipped has none.
+pub fn hours_of(date: Date, local: Zone) -> List<Hour> {
+  next = date.plus_days(1) else panic("no day after an inner date is observed")
+  first = first_hour_from(local.start_of_day(date))
+  end = first_hour_from(local.start_of_day(next))
+  List.filled_by(end - first, offset => first + offset)
+}
+
+fn first_hour_from(start: Moment) -> Hour { start.micros().ceil_div(micros_per_hour) }
+
+// Counts local dates, so a forecast for tomorrow is 1 day ahead at any time of today.
+pub fn days_ahead(issued: Moment, date: Date, local: Zone) -> Int {
+  time.days_between(local.to_local(issued).date, date)
+}
