@@ -1,0 +1,87 @@
+// A station's hourly readings, and the weather that they add up to.
+import ./calendar { Hour }
+import ./elements { Element, Value, dry, wet }
+
+pub type Millimeters = Decimal(3)
+
+// The range is wider than the world's record, and leaves out codes for "missing" such as 999.
+pub type HourlyRain = Millimeters where 0 <= it <= 500, "must be from 0 to 500 millimeters"
+
+const least_rain_of_a_wet_day: Millimeters = 0.2
+
+// What a station said about one hour, and when it said so.
+pub data Reading { reported: Moment, temperature: Value?, rain: HourlyRain? }
+
+// Two readings of an hour differ, and neither was reported later.
+pub data ConflictingReading {}
+
+pub type Station { readings: Map<Hour, Reading> }
+
+pub fn Station.new() -> Station { Station { readings: Map() } }
+
+// Keeps whichever reading of the hour was reported last.
+pub fn Station.record(edit self, hour: Hour, reading: Reading) {
+  spec known = (old @readings).get(hour)
+  claim @readings.get(hour)
+    == if known is some(kept) and kept.reported >= reading.reported { kept } else { reading }
+  claim fails == (known is some(kept) and kept.reported == reading.reported and kept != reading)
+  claim every other: Hour {
+    other == hour or @readings.get(other) == (old @readings).get(other)
+  }
+
+  if @readings.get(hour) is some(stored) {
+    if stored.reported > reading.reported { return }
+    if stored.reported == reading.reported and stored != reading { fail ConflictingReading {} }
+  }
+
+  @readings[hour] = reading
+}
+
+pub fn Station.temperature(self, hour: Hour) -> Value? { (try @readings.get(hour)).temperature }
+
+pub fn Station.rain(self, hour: Hour) -> HourlyRain? { (try @readings.get(hour)).rain }
+
+// Returns none unless each of the hours has a temperature.
+fn Station.temperatures(self, hours: [Hour]) -> List<Value>? {
+  claim (result is not none) == hours.all(hour => @temperature(hour) is not none)
+  claim if result is some(all) {
+    all.size == hours.size and every i, hour in hours { @temperature(hour) == all[i] }
+  }
+
+  var found = List<Value>()
+  for hour in hours { found.push(try @temperature(hour)) }
+  found
+}
+
+// Returns none unless each of the hours has an amount of rain.
+pub fn Station.rainfall(self, hours: [Hour]) -> Millimeters? {
+  claim (result is not none) == hours.all(hour => @rain(hour) is not none)
+  claim if result is some(sum) { sum == hours.sum(hour => @rain(hour) else 0) }
+
+  var total: Millimeters = 0
+  for hour in hours { total += try @rain(hour) }
+  total
+}
+
+// Returns the element's value on the day that has these hours, or none if the day is incomplete.
+pub fn Station.observed(self, element: Element, hours: [Hour]) -> Value? {
+  // A day is settled when all its hours are in, and not before.
+  claim (result is not none)
+    == (hours.size > 0 and every hour in hours {
+      if element == :rain { @rain(hour) is not none } else { @temperature(hour) is not none }
+    })
+
+  // A day is never called dry while any of its hours was wet, or may have been.
+  claim if element == :rain and result == dry {
+    every hour in hours {
+      @readings.get(hour) is some(r) and r.rain is some(mm) and mm < 0.2
+    }
+  }
+
+  if hours.is_empty() { return none }
+  match element {
+    :high => (try @temperatures(hours)).max()
+    :low => (try @temperatures(hours)).min()
+    :rain => if (try @rainfall(hours)) >= least_rain_of_a_wet_day { wet } else { dry }
+  }
+}

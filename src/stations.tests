@@ -1,0 +1,38 @@
+fn reading_at(minute: Int, temperature: Value?, rain: HourlyRain?) -> Reading {
+  Reading { reported: Moment.epoch() + 1m * minute, temperature, rain }
+}
+
+test "hours add up to a high, a low and a wet or dry day" {
+  var station = Station()
+  station.record(0, reading_at(0, -1.5, 0.1))
+  station.record(1, reading_at(0, 4, 0.099))
+  station.record(2, reading_at(0, 2, 0.001))
+  expect station.observed(:high, [0, 1, 2]) == 4
+  expect station.observed(:low, [0, 1, 2]) == -1.5
+  expect station.observed(:rain, [0, 1]) == dry
+  expect station.observed(:rain, [0, 1, 2]) == wet
+}
+
+test "a day with a gap is neither dry nor wet" {
+  var station = Station()
+  station.record(0, reading_at(0, 1, each(0, 30)))
+  expect station.observed(each(Element.all), [0, 1]) is none
+
+  station.record(1, reading_at(0, 2, none))
+  expect station.observed(:rain, [0, 1]) is none
+  expect station.observed(:high, [0, 1]) == 2
+}
+
+test "a date that the zone skipped has no weather" {
+  expect Station().observed(each(Element.all), []) is none
+}
+
+test "a correction stands when the original is loaded again" {
+  var station = Station()
+  station.record(0, reading_at(0, 1, 5))
+  station.record(0, reading_at(1, 2, none))
+  station.record(0, reading_at(0, 1, 5))
+  expect station.record(0, reading_at(1, 3, none)) fails ConflictingReading {}
+  expect station.temperature(0) == 2
+  expect station.rain(0) is none
+}
