@@ -1,0 +1,71 @@
+// The forecasts that were issued for one place and day.
+import ./elements { Element, Percent, Value }
+
+pub type Source = automatic | edited
+
+pub data Forecast { issued: Moment, high: Value?, low: Value?, rain_chance: Percent? }
+
+// What a forecast says about one element.
+pub data Prediction { issued: Moment, value: Value }
+
+// Two forecasts from one source differ, and were issued at the same time.
+pub data ConflictingForecast {}
+
+// One source's forecasts.
+pub type Series { pub readonly forecasts: List<Forecast> }
+  // They're in order of issue, and none is there twice.
+  claim every j in 0..@forecasts.size {
+    every i in 0..j { @forecasts[i].issued < @forecasts[j].issued }
+  }
+
+pub fn Series.new() -> Series { Series { forecasts: [] } }
+
+// Returns false if the forecast was here already.
+pub fn Series.add(edit self, forecast: Forecast) -> Bool {
+  // What was issued is never rewritten, and loading it again changes nothing.
+  claim every stored in old @forecasts { @forecasts.has(stored) }
+  claim if succeeds { @forecasts.has(forecast) }
+  claim if (old @forecasts).has(forecast) { succeeds and @forecasts == old @forecasts }
+
+  at = @forecasts.partition_point(stored => stored.issued < forecast.issued)
+  if @forecasts.get(at) is some(stored) and stored.issued == forecast.issued {
+    if stored != forecast { fail ConflictingForecast {} }
+    return false
+  }
+
+  @forecasts.insert(at, forecast)
+  true
+}
+
+fn Forecast.prediction(self, element: Element) -> Prediction? {
+  value: Value = match element {
+    :high => try @high
+    :low => try @low
+    :rain => elements.probability(try @rain_chance)
+  }
+
+  Prediction { issued: @issued, value }
+}
+
+pub spec fn in_issue_order(predictions: [Prediction]) -> Bool {
+  every j in 0..predictions.size {
+    every i in 0..j { predictions[i].issued < predictions[j].issued }
+  }
+}
+
+pub fn Series.predictions(self, element: Element) -> List<Prediction> {
+  claim in_issue_order(result)
+
+  @forecasts.filter_map(forecast => forecast.prediction(element))
+}
+
+pub data DayForecasts { automatic: Series, edited: Series }
+
+pub fn DayForecasts.new() -> DayForecasts { DayForecasts { automatic: Series(), edited: Series() } }
+
+pub fn DayForecasts.add(edit self, source: Source, forecast: Forecast) -> Bool {
+  match source {
+    :automatic => @automatic.add(forecast)
+    :edited => @edited.add(forecast)
+  }
+}
