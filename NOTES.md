@@ -1,6 +1,9 @@
 # Notes
 
 ## Open questions about the spec
+- **Whose yesterday is repeated?** We take the forecaster's: the local day before the one on which
+  the forecast was issued. The day before the forecast day hadn't ended yet, so a rival that repeated
+  it would be looking into the future.
 - **Which automatic forecast is an edit's rival?** We take the latest one issued at or before the
   edit, since that's the one the forecaster could see. If it was edited several times, only the last
   edit counts, or the automatic forecast would count twice.

@@ -5,8 +5,8 @@ import zone { Zone }
 // A whole hour of UTC, numbered from the one that began 1970.
 pub type Hour = Int
 
-// A date that has a day before it and a day after it.
-pub type InnerDate = Date where 1 <= it.year <= 9998, "must be in the years 1 to 9998"
+// A date whose end is on the calendar too.
+pub type ForecastDate = Date where it.year <= 9998, "must be before the year 9999"
 
 const micros_per_hour = 3_600_000_000
 
@@ -17,14 +17,10 @@ pub fn hour_ending(end: Moment) -> Hour? {
 
 pub fn end_of(hour: Hour) -> Moment { Moment.epoch() + 1h * (hour + 1) }
 
-pub fn day_before(date: InnerDate) -> Date {
-  date.plus_days(-1) else panic("an inner date has a day before it")
-}
-
 // Returns the hours that begin on this local date. That's usually 24, but not when the clocks
 // change, and a date that the zone skipped has none.
 pub fn hours_of(date: Date, local: Zone) -> List<Hour> {
-  next = date.plus_days(1) else panic("no day after an inner date is observed")
+  next = date.plus_days(1) else panic("the calendar's last day is never forecast or observed")
   first = first_hour_from(local.start_of_day(date))
   end = first_hour_from(local.start_of_day(next))
   List.filled_by(end - first, offset => first + offset)
@@ -36,3 +32,6 @@ fn first_hour_from(start: Moment) -> Hour { start.micros().ceil_div(micros_per_h
 pub fn days_ahead(issued: Moment, date: Date, local: Zone) -> Int {
   time.days_between(local.to_local(issued).date, date)
 }
+
+// Returns the last local day that had ended at this time.
+pub fn yesterday_at(now: Moment, local: Zone) -> Date? { local.to_local(now).date.plus_days(-1) }
