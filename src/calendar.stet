@@ -17,6 +17,8 @@ pub fn hour_ending(end: Moment) -> Hour? {
 
 pub fn end_of(hour: Hour) -> Moment { Moment.epoch() + 1h * (hour + 1) }
 
+pub fn date_of(hour: Hour, local: Zone) -> Date { local.to_local(end_of(hour) - 1h).date }
+
 // Returns the hours that begin on this local date. That's usually 24, but not when the clocks
 // change, and a date that the zone skipped has none.
 pub fn hours_of(date: Date, local: Zone) -> List<Hour> {

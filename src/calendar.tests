@@ -23,9 +23,9 @@ test "in every zone, each hour of a year is in one day: the one in which it begi
     for date in on("2026-01-01").through(on("2026-12-31")) {
       hours = hours_of(date, local)
       expect hours[0] == next
-      expect local.to_local(end_of(next) - 1h).date == date
+      expect date_of(next, local) == date
       next += hours.size
-      expect local.to_local(end_of(next - 1) - 1h).date == date
+      expect date_of(next - 1, local) == date
     }
   }
 }

@@ -1,4 +1,6 @@
 // A station's hourly readings, and the weather that they add up to.
+import time { Date }
+import zone { Zone }
 import ./calendar { Hour }
 import ./elements { Element, Value, dry, wet }
 
@@ -84,4 +86,21 @@ pub fn Station.observed(self, element: Element, hours: [Hour]) -> Value? {
     :low => (try @temperatures(hours)).min()
     :rain => if (try @rainfall(hours)) >= least_rain_of_a_wet_day { wet } else { dry }
   }
+}
+
+// Returns the local dates that have any reading.
+pub fn Station.dates(self, local: Zone) -> Set<Date> {
+  Set.of(@readings.map((hour, _) => calendar.date_of(hour, local)))
+}
+
+// Returns the element's value on each local day that's complete.
+pub fn Station.daily(self, element: Element, local: Zone) -> Map<Date, Value> {
+  claim every date, value in result { @observed(element, calendar.hours_of(date, local)) == value }
+
+  var days = Map<Date, Value>()
+  for date in @dates(local) {
+    if @observed(element, calendar.hours_of(date, local)) is some(value) { days[date] = value }
+  }
+
+  days
 }

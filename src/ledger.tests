@@ -1,0 +1,47 @@
+import ./samples { at, on }
+
+const site = Site { station: "ENGM", zone_name: "Europe/Oslo" }
+
+fn forecast() -> Forecast {
+  Forecast { issued: at("2026-01-09T06:00:00Z"), high: 1, low: 0, rain_chance: 10 }
+}
+
+test "a forecast waits for the last hour of its local day" {
+  var ledger = Ledger()
+  ledger.add_place("Oslo", site)
+  expect ledger.add_forecast("Oslo", on("2026-01-10"), :automatic, forecast())
+
+  first = calendar.hour_ending(at("2026-01-08T01:00:00+01:00")) else panic("a whole hour")
+  for offset in 0..72 {
+    expect ledger.settle(ledger.places["Oslo"], :high)[0].1.cases.is_empty()
+    hour = first + offset
+    temperature = elements.Value.units(offset)
+    ledger.add_reading("ENGM", hour, Reading {
+      reported: calendar.end_of(hour),
+      temperature,
+      rain: none,
+    })
+  }
+
+  settled = ledger.settle(ledger.places["Oslo"], :high)[0].1
+  expect settled.cases.map(case => (case.yesterday.units, case.observed.units)) == [(23, 71)]
+  expect ledger.settle(ledger.places["Oslo"], :rain)[0].1.cases.is_empty()
+}
+
+test "a place only changes when that's asked for" {
+  var ledger = Ledger()
+  moved = Site { ..site, station: "ENFB" }
+  ledger.add_place("Oslo", site)
+  ledger.add_place("Oslo", site)
+  expect ledger.add_place("Oslo", moved) fails :changed_place
+  ledger.add_place("Oslo", moved, may_amend: true)
+  expect ledger.places["Oslo"].site == moved
+}
+
+test "unknown names are refused" {
+  var ledger = Ledger()
+  reading = Reading { reported: Moment.epoch(), temperature: 1, rain: 0 }
+  expect ledger.add_place("Oslo", Site { ..site, zone_name: "Oslo" }) fails :unknown_zone
+  expect ledger.add_forecast("Oslo", on("2026-01-10"), :edited, forecast()) fails :unknown_place
+  expect ledger.add_reading("ENGM", 0, reading) fails :unknown_station
+}
