@@ -1,0 +1,118 @@
+// Reads the three kinds of CSV file into a ledger. After a failure, the ledger has some of the
+// file's rows, and mustn't be saved.
+import csv
+import time
+import ./calendar { ForecastDate }
+import ./elements { Percent, Value }
+import ./forecasts { Forecast, Source }
+import ./ledger { Ledger, Name, Site }
+import ./stations { HourlyRain, Reading }
+
+// The message begins with the line at fault.
+pub data BadInput { message: Text }
+
+// A time that states its offset. A plain Moment would read a local time as UTC, which could make a
+// late forecast look timely.
+data Stamp { moment: Moment }
+
+Stamp is Shown {
+  fn text(self) -> Text { time.format(@moment) }
+}
+
+Stamp is FromText {
+  misfit = "must be a time with an offset, such as 2026-01-09T06:00:00Z"
+
+  fn read(text: Str) -> Stamp? { Stamp { moment: try time.parse(text) } }
+}
+
+data PlaceRow { place: Name, station: Name, zone: Text }
+PlaceRow is csv.Csv
+
+data ForecastRow {
+  place: Name,
+  date: ForecastDate,
+  source: Source,
+  issued: Stamp,
+  high_c: Value?,
+  low_c: Value?,
+  rain_percent: Percent?,
+}
+
+ForecastRow is csv.Csv
+
+data ObservationRow {
+  station: Name,
+  hour_ending: Stamp,
+  reported: Stamp,
+  temp_c: Value?,
+  rain_mm: HourlyRain?,
+}
+
+ObservationRow is csv.Csv
+
+fn bad_line(line: Int, reason: Str) -> BadInput { BadInput { message: "line {line}: {reason}" } }
+
+fn malformed(e: csv.ParseError) -> BadInput { bad_line(e.line, "{e.kind.message()}") }
+
+fn each_row<Row: csv.Csv + Owned>(text: Str, handle: fn(Row, Int) fails BadInput) {
+  var reader = csv.named_reader(text, ',') catch e { fail malformed(e) }
+  reader.rename_columns(name => name.trim()) catch e { fail malformed(e) }
+  for column in csv.column_names<Row>() {
+    if not reader.names.has(column) { fail bad_line(1, "there's no column named {column}") }
+  }
+
+  loop {
+    has_row = reader.next() catch e { fail malformed(e) }
+    if not has_row { return }
+    if reader.row.all(cell => cell.is_blank()) { continue }
+    row = reader.decode<Row>(csv.RecordOptions { trim_cells: true }) catch e {
+      hint = if e.hint.is_empty() { "" } else { " ({e.hint})" }
+      fail bad_line(e.line, "{e.column}: {e.message}{hint}")
+    }
+
+    handle(row, reader.line)
+  }
+}
+
+pub fn add_places(edit kept: Ledger, text: Str, may_amend: Bool = false) {
+  each_row<PlaceRow>(text, (row, line) => {
+    site = Site { station: row.station, zone_name: row.zone }
+    kept.add_place(row.place, site, may_amend) catch e { fail bad_line(line, e.message) }
+  })
+}
+
+// Returns how many of the forecasts were new.
+pub fn add_forecasts(edit kept: Ledger, text: Str) -> Int {
+  var added = 0
+  each_row<ForecastRow>(text, (row, line) => {
+    forecast = Forecast {
+      issued: row.issued.moment,
+      high: row.high_c,
+      low: row.low_c,
+      rain_chance: row.rain_percent,
+    }
+
+    is_new = kept.add_forecast(row.place, row.date, row.source, forecast) catch e {
+      fail bad_line(line, e.message)
+    }
+
+    if is_new { added += 1 }
+  })
+
+  added
+}
+
+pub fn add_observations(edit kept: Ledger, text: Str, now: Moment) {
+  each_row<ObservationRow>(text, (row, line) => {
+    (ended, reported) = (row.hour_ending.moment, row.reported.moment)
+    hour = calendar.hour_ending(ended)
+      else fail bad_line(line, "hour_ending must be on a whole hour of UTC")
+    if reported < ended { fail bad_line(line, "it was reported before its hour ended") }
+
+    // No correction could replace a reading that claims to come from the future.
+    if reported > now { fail bad_line(line, "its reported time is in the future") }
+
+    reading = Reading { reported, temperature: row.temp_c, rain: row.rain_mm }
+    kept.add_reading(row.station, hour, reading) catch e { fail bad_line(line, e.message) }
+  })
+}

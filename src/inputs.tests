@@ -1,0 +1,65 @@
+import ./samples { at }
+
+fn with_oslo() -> Ledger {
+  var kept = Ledger()
+  add_places(edit kept, "zone, place, station, note\r\nEurope/Oslo, Oslo, ENGM, airport\r\n,,,\r\n")
+  kept
+}
+
+// Each of these returns why the rows were refused, or "" if they weren't.
+fn forecast_refusal(rows: Str) -> Text {
+  var kept = with_oslo()
+  text = "place,date,source,issued,high_c,low_c,rain_percent\n{rows}"
+  _ = add_forecasts(edit kept, text) catch e { return e.message }
+  ""
+}
+
+fn observation_refusal(rows: Str) -> Text {
+  var kept = with_oslo()
+  text = "station,hour_ending,reported,temp_c,rain_mm\n{rows}"
+  add_observations(edit kept, text, at("2026-02-01T00:00:00Z")) catch e { return e.message }
+  ""
+}
+
+test "a blank cell is missing, and not zero" {
+  var kept = with_oslo()
+  text = "station,hour_ending,reported,temp_c,rain_mm\nENGM,1970-01-01T01:00:00Z,1970-01-01T01:00:00Z,3.5, "
+  add_observations(edit kept, text, at("2026-02-01T00:00:00Z"))
+  station = kept.station_of(kept.places["Oslo"])
+  expect station.temperature(0) == 3.5
+  expect station.rain(0) is none
+}
+
+test "a file needs its columns, even if it has no rows" {
+  var kept = Ledger()
+  expect add_places(edit kept, each("", "name,station,zone\n")) fails BadInput {
+    message: "line 1: there's no column named place",
+  }
+}
+
+test "a bad forecast is refused with its line" {
+  start = "Oslo,2026-01-10,edited,2026-01-09T06:00:00"
+  expect forecast_refusal("{start}Z,1,,30\n{start}Z,1.0,,30") == ""
+  expect forecast_refusal("{start}Z,1,,30\n{start}Z,2,,30")
+    == "line 3: a different forecast has the same place, date, source and issue time"
+  expect forecast_refusal("{start},1,,30").contains("must be a time with an offset")
+  expect forecast_refusal("{start}Z,80,,30").contains("must be from -95 to 65 degrees Celsius")
+  expect forecast_refusal("{start}Z,1,,{each("101", "-1", "0.3")}").contains("rain_percent")
+  expect forecast_refusal("{start}Z,1").starts_with("line 2")
+  expect forecast_refusal("Oslo,9999-12-31,edited,2026-01-09T06:00:00Z,1,,").contains("year 9999")
+}
+
+test "a bad observation is refused with its line" {
+  start = "ENGM,2026-01-09T06:00:00Z"
+  expect observation_refusal("{start},2026-01-09T06:00:00Z,1,0") == ""
+  expect observation_refusal("{start},2026-01-09T05:59:59Z,1,0")
+    == "line 2: it was reported before its hour ended"
+  expect observation_refusal("{start},2062-01-09T06:00:00Z,1,0")
+    == "line 2: its reported time is in the future"
+  expect observation_refusal("ENGM,2026-01-09T05:50:00Z,2026-01-09T06:00:00Z,1,0")
+    == "line 2: hour_ending must be on a whole hour of UTC"
+  expect observation_refusal("{start},2026-01-09T06:00:00Z,{each("-99", "99.9", "NaN")},0")
+    .contains("temp_c")
+  expect observation_refusal("{start},2026-01-09T06:00:00Z,1,{each("-1", "999", "M")}")
+    .contains("rain_mm")
+}
