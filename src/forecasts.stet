@@ -1,4 +1,5 @@
 // The forecasts that were issued for one place and day.
+import bytes { Bytes }
 import ./elements { Element, Percent, Value }
 
 pub type Source = automatic | edited
@@ -14,9 +15,9 @@ pub data ConflictingForecast {}
 // One source's forecasts.
 pub type Series { pub readonly forecasts: List<Forecast> }
   // They're in order of issue, and none is there twice.
-  claim every j in 0..@forecasts.size {
-    every i in 0..j { @forecasts[i].issued < @forecasts[j].issued }
-  }
+  claim every i in 1..@forecasts.size { @forecasts[i - 1].issued < @forecasts[i].issued }
+
+pub Series is Bytes
 
 pub fn Series.new() -> Series { Series { forecasts: [] } }
 

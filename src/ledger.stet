@@ -1,5 +1,6 @@
 // Everything that's kept between runs. It holds only what was issued and observed. Scores are
 // always worked out from that, so a correction has no old contribution to take back.
+import bytes { Bytes }
 import time { Date }
 import tzdata
 import zone { Zone }
@@ -21,6 +22,7 @@ pub fn Site.local_zone(self) -> Zone {
 pub data Place { site: Site, days: Map<ForecastDate, DayForecasts> }
 
 pub type Ledger { pub readonly places: Map<Name, Place>, stations: Map<Name, Station> }
+pub Ledger is Bytes { is_saved = true }
 
 pub table Refusal      | message: Str {
   unknown_zone         | "the zone must be an IANA name, such as Europe/Oslo"

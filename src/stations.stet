@@ -1,4 +1,5 @@
 // A station's hourly readings, and the weather that they add up to.
+import bytes { Bytes }
 import time { Date }
 import zone { Zone }
 import ./calendar { Hour }
@@ -18,6 +19,7 @@ pub data Reading { reported: Moment, temperature: Value?, rain: HourlyRain? }
 pub data ConflictingReading {}
 
 pub type Station { readings: Map<Hour, Reading> }
+pub Station is Bytes
 
 pub fn Station.new() -> Station { Station { readings: Map() } }
 

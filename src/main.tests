@@ -1,0 +1,104 @@
+// These tests run the real main on a simulated machine.
+import server/scenarios {
+  CommandResult, check_all_or_nothing, check_concurrent, read_file_bytes, run_command, write_file,
+}
+import ./samples { at }
+
+const forecast_header = "place,date,source,issued,high_c,low_c,rain_percent\n"
+const observation_header = "station,hour_ending,reported,temp_c,rain_mm\n"
+
+// 8 to 10 January 2020 in Oslo, which were dry and 2 degrees throughout.
+fn three_days() -> Text {
+  var text: Text = observation_header
+  for hour in 1..=72 {
+    end = at("2020-01-08T00:00:00+01:00") + 1h * hour
+    text.add("ENGM,{end},{end},2,0\n")
+  }
+
+  text
+}
+
+// Runs a scene that has a ledger with one edited forecast, which is waiting for weather.csv.
+fn with_ledger(scene: fn()) {
+  scenarios.run(main, autostart: false, () => {
+    noon = "{observation_header}ENGM,2020-01-10T12:00:00Z"
+    write_file("places.csv", "place,station,zone\nOslo,ENGM,Europe/Oslo\n")
+    write_file(
+      "forecasts.csv",
+      forecast_header
+        + "Oslo,2020-01-10,automatic,2020-01-09T06:00:00Z,5,0,30\n"
+        + "Oslo,2020-01-10,edited,2020-01-09T07:00:00Z,3,,60\n",
+    )
+    write_file("weather.csv", three_days())
+    write_file("wet.csv", "{noon},2020-01-12T00:00:00Z,2,4\n")
+    write_file("blank.csv", "{noon},2020-01-13T00:00:00Z,2,\n")
+    expect run_command("run ledger --places places.csv --forecasts forecasts.csv")
+      == CommandResult {
+        stdout: "Stored 2 new forecasts. Cases: 0 settled, 0 revised, 0 withdrawn.\n",
+      }
+
+    scene()
+  })
+}
+
+fn summary_of(cases: Str) -> CommandResult {
+  CommandResult { stdout: "Stored 0 new forecasts. Cases: {cases}.\n" }
+}
+
+fn refusal(message: Str) -> CommandResult {
+  CommandResult { exit_code: 1, stderr: "hindsight: {message}\n" }
+}
+
+test "cases are settled, revised and withdrawn as readings arrive" with scenarios {
+  with_ledger(() => {
+    expect run_command("run ledger --observations weather.csv")
+      == summary_of("3 settled, 0 revised, 0 withdrawn")
+    expect run_command("run ledger --observations wet.csv")
+      == summary_of("0 settled, 1 revised, 0 withdrawn")
+    expect run_command("run ledger --forecasts forecasts.csv --observations weather.csv")
+      == summary_of("0 settled, 0 revised, 0 withdrawn")
+    expect run_command("run ledger --observations blank.csv")
+      == summary_of("0 settled, 0 revised, 1 withdrawn")
+  })
+}
+
+test "a run that's refused stores nothing" with scenarios {
+  with_ledger(() => {
+    saved = read_file_bytes("ledger")
+    write_file("bad.csv", three_days() + "ENGM,2020-01-11T01:00:00Z,2020-01-11T01:00:00Z,2,-1\n")
+    expect run_command("run ledger --observations bad.csv")
+      == refusal("bad.csv: line 74: rain_mm: must be from 0 to 500 millimeters")
+    expect run_command("run ledger --observations weather.csv --observations nowhere.csv")
+      == refusal("nowhere.csv: no such file or folder")
+    expect run_command("run ledger --weather weather.csv").exit_code == 2
+    expect read_file_bytes("ledger") == saved
+  })
+}
+
+test "a damaged ledger, or another file, is left alone" with scenarios {
+  with_ledger(() => {
+    var damaged = read_file_bytes("ledger") else panic("it was saved")
+    damaged[damaged.size - 5] ^= 1
+    write_file("ledger", damaged)
+    write_file("empty", "")
+    for name in ["ledger", "empty", "weather.csv"] {
+      contents = read_file_bytes(name)
+      expect run_command("run {name}")
+        == refusal("the ledger is damaged, or isn't one that this version can read")
+      expect read_file_bytes(name) == contents
+    }
+  })
+}
+
+test "whatever fails, the ledger is the old one or the new one" with scenarios {
+  with_ledger(() => check_all_or_nothing("run ledger --observations weather.csv"))
+}
+
+test "two runs at once act as if one came after the other" with scenarios {
+  with_ledger(
+    () => check_concurrent(
+      "run ledger --observations weather.csv",
+      "run ledger --observations wet.csv",
+    )
+  )
+}
