@@ -22,6 +22,13 @@ pub data Unscored {
   awaiting_yesterday: Int = 0,
 }
 
+pub fn Unscored.add(edit self, more: Unscored) {
+  @late += more.late
+  @unpaired_edits += more.unpaired_edits
+  @awaiting_weather += more.awaiting_weather
+  @awaiting_yesterday += more.awaiting_yesterday
+}
+
 pub data Settlement { cases: List<Case>, unscored: Unscored }
 
 pub fn Pair.prediction_count(self) -> Int {

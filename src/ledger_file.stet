@@ -19,6 +19,8 @@ fn decode(contents: [u8]) -> Ledger {
   bytes.try_decode<Ledger>(contents[..end]) else fail Unreadable {}
 }
 
+pub fn load(path: Path) -> Ledger { decode(io.read(path)) }
+
 // Returns the summary that `change` gives. Starts a new ledger if there's no file. Nothing is saved
 // if `change` fails, and other runs wait their turn.
 pub fn update<E>(path: Path, change: readonly fn(edit Ledger) -> Text fails E) -> Text {

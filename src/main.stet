@@ -6,10 +6,13 @@ import ./changes
 import ./inputs
 import ./ledger { Ledger }
 import ./ledger_file
+import ./report
+import ./scoreboard { Selection }
 
 // Holds forecasts until their weather arrives, and scores edits against the automatic forecast.
 type Command =
   | run(ledger: cli.File, Run)  // store new forecasts and readings, and settle what's complete
+  | report(ledger: cli.File, Selection)  // print the scores
 
 Command is cli.Cli
 
@@ -50,11 +53,21 @@ fn add_inputs(edit kept: Ledger, options: Run, now: Moment) -> Text {
     + "{changed.withdrawn.with_commas()} withdrawn.\n"
 }
 
+fn load(file: cli.File, selection: Selection) -> Ledger {
+  kept = ledger_file.load(file.path())
+  if selection.place is some(name) and not kept.places.has(name) {
+    fail Stopped { message: "the ledger has no place named {name}" }
+  }
+
+  kept
+}
+
 // Returns what to print.
 fn carry_out(command: Command) -> Text {
   match command {
     :run(file, options) =>
       ledger_file.update(file.path(), (edit kept) => add_inputs(edit kept, options, Clock.now()))
+    :report(file, selection) => report.text(load(file, selection), selection)
   }
 }
 

@@ -102,3 +102,49 @@ test "two runs at once act as if one came after the other" with scenarios {
     )
   )
 }
+
+test "the report scores a corrected day once" with scenarios {
+  with_ledger(() => {
+    _ = run_command("run ledger --observations weather.csv")
+    _ = run_command("run ledger --observations wet.csv")
+    expect run_command("report ledger").stdout == """
+      == High temperature: mean absolute error (and bias), in °C
+
+      Forecasts that were edited
+      place  ahead  cases        edited     automatic     yesterday  won  lost   edits
+      Oslo       1      1  1.00 (+1.00)  3.00 (+3.00)  0.00 (+0.00)    1     0  helped
+
+      == Low temperature: mean absolute error (and bias), in °C
+
+      Forecasts that were left alone
+      place  ahead  cases     automatic     yesterday
+      Oslo       1      1  2.00 (-2.00)  0.00 (+0.00)
+
+      == Rain: Brier score (and bias, in percentage points)
+
+      Forecasts that were edited
+      place  ahead  cases         edited      automatic       yesterday  won  lost   edits
+      Oslo       1      1  0.160 (-40.0)  0.490 (-70.0)  1.000 (-100.0)    1     0  helped
+
+      How often each stated chance came true
+      chance      edited  automatic (same cases)  automatic (left alone)
+      30%              -              1/1 100.0%                       -
+      60%     1/1 100.0%                       -                       -
+
+      """
+  })
+}
+
+test "a report can be narrowed to a place and dates" with scenarios {
+  with_ledger(() => {
+    expect run_command("report ledger --place Oslo --from 2020-01-10 --to 2020-01-10").stdout
+        .count("awaiting a complete day")
+      == 3
+    expect run_command("report ledger --from 2020-01-11").stdout.count("No predictions.") == 3
+    expect run_command("report ledger --to 2020-01-09").stdout.count("No predictions.") == 3
+    expect run_command("report ledger --from 2020-01-11 --to 2020-01-10").exit_code == 2
+    expect run_command("report ledger --place Olso")
+      == refusal("the ledger has no place named Olso")
+    expect run_command("report nowhere") == refusal("nowhere: no such file or folder")
+  })
+}

@@ -1,0 +1,166 @@
+// Lays out the scores for a terminal.
+import unicode
+import ./cases { Unscored }
+import ./elements { Element }
+import ./ledger { Ledger }
+import ./scoreboard { Breakdown, Scoreboard, Selection }
+import ./scores { Baselines, Errors, Frequency, Reliability, Scores }
+
+type Tenths = Decimal(1)
+type Hundredths = Decimal(2)
+type Thousandths = Decimal(3)
+
+// One line of a table of scores.
+data Line { place: Text, days_ahead: Text, scores: Scores }
+
+fn ratio<D: Decimal>(total: Int, count: Int) -> Text {
+  rounded = D.from_ratio(total, count, :half_up) else panic("a mean is only shown if it has cases")
+  rounded.text()
+}
+
+// The total that rivals are ranked by. Rain's is squared, since an absolute error would reward
+// stating only 0% or 100%.
+fn penalty(errors: Errors, element: Element) -> Int {
+  if element == :rain { errors.squared } else { errors.absolute }
+}
+
+fn with_sign(number: Str) -> Text {
+  if number.starts_with("-") { number } else { "+{number}" }
+}
+
+fn error_and_bias(errors: Errors, element: Element) -> Text {
+  (error, bias) = if element == :rain {
+    (
+      ratio<Thousandths>(errors.squared, errors.cases * 10_000),
+      ratio<Tenths>(errors.signed, errors.cases),
+    )
+  } else {
+    (
+      ratio<Hundredths>(errors.absolute, errors.cases * 100),
+      ratio<Hundredths>(errors.signed, errors.cases * 100),
+    )
+  }
+
+  "{error} {"({with_sign(bias)})".pad_start(7)}"
+}
+
+fn baseline_cells(baselines: Baselines, element: Element) -> List<Text> {
+  [error_and_bias(baselines.automatic, element), error_and_bias(baselines.yesterday, element)]
+}
+
+fn verdict(totals: Scores, element: Element) -> Str {
+  gain = penalty(totals.where_edited.automatic, element) - penalty(totals.edits, element)
+  if gain > 0 { "helped" } else if gain < 0 { "hurt" } else { "tied" }
+}
+
+fn lines_of_place(place: Str, breakdown: Breakdown) -> List<Line> {
+  var lines = breakdown.by_days_ahead.keys()
+    .sorted()
+    .map(days => Line { place, days_ahead: "{days}", scores: breakdown.by_days_ahead[days] })
+
+  if lines.size > 1 {
+    lines.push(Line { place, days_ahead: "all", scores: breakdown.total })
+  }
+
+  lines
+}
+
+fn lines_of(board: Scoreboard) -> List<Line> {
+  names = board.by_place.keys().sorted()
+  lines = names.flat_map(name => lines_of_place(name, board.by_place[name]))
+  if names.size > 1 { lines + lines_of_place("(all)", board.all_places) } else { lines }
+}
+
+// A table that has no rows is left out, with its title.
+fn titled_table(title: Str, headings: List<Text>, rows: List<List<Text>>) -> Text {
+  if rows.is_empty() { return "" }
+  var alignments = List.filled(headings.size, unicode.Align.right)
+  alignments[0] = :left
+  "\n{title}\n{unicode.format_table([headings] + rows, alignments)}"
+}
+
+fn edited_table(lines: [Line], element: Element) -> Text {
+  rows = lines.filter(line => line.scores.edits.cases > 0).map(line => {
+    totals = line.scores
+    [line.place, line.days_ahead, "{totals.edits.cases}", error_and_bias(totals.edits, element)]
+      + baseline_cells(totals.where_edited, element)
+      + ["{totals.edits_closer}", "{totals.edits_further}", verdict(totals, element)]
+  })
+
+  titled_table(
+    "Forecasts that were edited",
+    ["place", "ahead", "cases", "edited", "automatic", "yesterday", "won", "lost", "edits"],
+    rows,
+  )
+}
+
+fn unedited_table(lines: [Line], element: Element) -> Text {
+  rows = lines.filter(line => line.scores.where_unedited.automatic.cases > 0).map(line => {
+    baselines = line.scores.where_unedited
+    [line.place, line.days_ahead, "{baselines.automatic.cases}"]
+      + baseline_cells(baselines, element)
+  })
+
+  titled_table(
+    "Forecasts that were left alone",
+    ["place", "ahead", "cases", "automatic", "yesterday"],
+    rows,
+  )
+}
+
+fn frequency_cell(frequency: Frequency) -> Text {
+  if frequency.stated == 0 { return "-" }
+  percent = ratio<Tenths>(frequency.rained * 100, frequency.stated)
+  "{frequency.rained}/{frequency.stated} {percent.pad_start(5)}%"
+}
+
+fn reliability_table(reliability: Reliability) -> Text {
+  var rows = List<List<Text>>()
+  for chance in reliability.by_chance.keys().sorted() {
+    counts = reliability.by_chance[chance]
+    rows.push([
+      "{chance.units}%",
+      frequency_cell(counts.edits),
+      frequency_cell(counts.automatic_where_edited),
+      frequency_cell(counts.automatic_where_unedited),
+    ])
+  }
+
+  titled_table(
+    "How often each stated chance came true",
+    ["chance", "edited", "automatic (same cases)", "automatic (left alone)"],
+    rows,
+  )
+}
+
+fn unscored_list(unscored: Unscored) -> Text {
+  reasons = [
+    (unscored.awaiting_weather, "awaiting a complete day of readings"),
+    (unscored.awaiting_yesterday, "awaiting the readings of the day before issue"),
+    (unscored.late, "issued after the day began"),
+    (unscored.unpaired_edits, "edited again, or edited before any automatic forecast"),
+  ]
+
+  lines = reasons.filter(((count, _)) => count > 0).map(((count, reason)) => "  {count} {reason}\n")
+  if lines.is_empty() { "" } else { "\nPredictions that aren't scored\n{lines.join("")}" }
+}
+
+table legend(element: Element) -> Str {
+  :high or :low => "mean absolute error (and bias), in °C"
+  :rain         => "Brier score (and bias, in percentage points)"
+}
+
+fn section(element: Element, board: Scoreboard) -> Text {
+  lines = lines_of(board)
+  body = edited_table(lines, element)
+    + unedited_table(lines, element)
+    + reliability_table(board.reliability)
+    + unscored_list(board.unscored)
+  "== {element.title}: {legend(element)}\n{if body.is_empty() { "\nNo predictions.\n" } else { body }}"
+}
+
+pub fn text(kept: Ledger, selection: Selection) -> Text {
+  Element.all
+    .map(element => section(element, scoreboard.gather(kept, element, selection)))
+    .join("\n")
+}
