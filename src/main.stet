@@ -3,6 +3,7 @@ import cli
 import io
 import system
 import ./changes
+import ./diary
 import ./inputs
 import ./ledger { Ledger }
 import ./ledger_file
@@ -13,6 +14,7 @@ import ./scoreboard { Selection }
 type Command =
   | run(ledger: cli.File, Run)  // store new forecasts and readings, and settle what's complete
   | report(ledger: cli.File, Selection)  // print the scores
+  | days(ledger: cli.File, place: Text)  // list a place's local days, and their missing readings
 
 Command is cli.Cli
 
@@ -53,11 +55,13 @@ fn add_inputs(edit kept: Ledger, options: Run, now: Moment) -> Text {
     + "{changed.withdrawn.with_commas()} withdrawn.\n"
 }
 
+fn no_such_place(name: Str) -> Stopped {
+  Stopped { message: "the ledger has no place named {name}" }
+}
+
 fn load(file: cli.File, selection: Selection) -> Ledger {
   kept = ledger_file.load(file.path())
-  if selection.place is some(name) and not kept.places.has(name) {
-    fail Stopped { message: "the ledger has no place named {name}" }
-  }
+  if selection.place is some(name) and not kept.places.has(name) { fail no_such_place(name) }
 
   kept
 }
@@ -68,6 +72,11 @@ fn carry_out(command: Command) -> Text {
     :run(file, options) =>
       ledger_file.update(file.path(), (edit kept) => add_inputs(edit kept, options, Clock.now()))
     :report(file, selection) => report.text(load(file, selection), selection)
+    :days(file, name) => {
+      kept = ledger_file.load(file.path())
+      place = kept.places.get(name) else fail no_such_place(name)
+      diary.text(kept, place)
+    }
   }
 }
 

@@ -148,3 +148,42 @@ test "a report can be narrowed to a place and dates" with scenarios {
     expect run_command("report nowhere") == refusal("nowhere: no such file or folder")
   })
 }
+
+test "the days show what's missing" with scenarios {
+  with_ledger(() => {
+    expect run_command("days ledger Oslo").stdout == """
+      date        hours  high °C  low °C  rain mm  incomplete hours
+      2020-01-08     24        -       -        -  24, the first ending 2020-01-08T00:00:00Z
+      2020-01-10     24        -       -        -  24, the first ending 2020-01-10T00:00:00Z
+
+      """
+    _ = run_command("run ledger --observations blank.csv --observations weather.csv")
+    expect run_command("days ledger Oslo").stdout == """
+      date        hours  high °C  low °C    rain mm  incomplete hours
+      2020-01-08     24     2.00    2.00  0.000 dry  none
+      2020-01-09     24     2.00    2.00  0.000 dry  none
+      2020-01-10     24     2.00    2.00          -  1, the first ending 2020-01-10T12:00:00Z
+
+      """
+    expect run_command("days ledger ' '") == refusal("the ledger has no place named  ")
+  })
+}
+
+test "times at the ends of the calendar don't stop any command" with scenarios {
+  with_ledger(() => {
+    write_file("p.csv", "place,station,zone\nFar,FAR,{each("UTC", "Etc/GMT+12", "Etc/GMT-14")}")
+    write_file("o.csv", "{observation_header}FAR,0000-01-01T00:00:00Z,0000-01-01T00:00:00Z,1,0")
+    var forecasts: Text = forecast_header
+    for date in ["0000-01-01", "9998-12-31"] {
+      for issued in ["0000-01-01T00:00:00Z", "9999-12-31T23:59:59Z"] {
+        forecasts.add("Far,{date},automatic,{issued},65,-95,100\n")
+      }
+    }
+
+    write_file("f.csv", forecasts)
+    expect run_command("run ledger --places p.csv --forecasts f.csv --observations o.csv").exit_code
+      == 0
+    expect run_command("report ledger").exit_code == 0
+    expect run_command("days ledger Far").exit_code == 0
+  })
+}
