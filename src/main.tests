@@ -187,3 +187,11 @@ test "times at the ends of the calendar don't stop any command" with scenarios {
     expect run_command("days ledger Far").exit_code == 0
   })
 }
+
+test "chances of rain can be judged at one number of days ahead" with scenarios {
+  with_ledger(() => {
+    _ = run_command("run ledger --observations weather.csv")
+    expect run_command("report ledger --ahead 1") == run_command("report ledger")
+    expect run_command("report ledger --ahead 2").stdout.count("No predictions.") == 3
+  })
+}

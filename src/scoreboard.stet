@@ -7,13 +7,14 @@ import ./scores { Reliability, Scores }
 
 pub data Selection {
   place: Name? = none,  // only this place
+  ahead: Size? = none,  // score only what was issued this many days ahead
   from: Date? = none,   // only this local date and later ones
   to: Date? = none,     // only this local date and earlier ones
 } where not (from is some(first) and to is some(last) and first > last), "--from is after --to"
 
-pub fn Selection.has_place(self, name: Name) -> Bool { @place is none or @place == name }
+fn Selection.has_place(self, name: Name) -> Bool { @place is none or @place == name }
 
-pub fn Selection.has_date(self, date: Date) -> Bool { (@from else date) <= date <= (@to else date) }
+fn Selection.has_date(self, date: Date) -> Bool { (@from else date) <= date <= (@to else date) }
 
 // The scores of one place, or of all of them.
 pub data Breakdown { by_days_ahead: Map<Int, Scores> = Map(), total: Scores = Scores() }
@@ -39,6 +40,7 @@ pub fn gather(kept: Ledger, element: Element, selection: Selection) -> Scoreboar
       if not selection.has_date(date) { continue }
       board.unscored.add(settlement.unscored)
       for case in settlement.cases {
+        if selection.ahead is some(days) and case.days_ahead != days { continue }
         board.by_place.get_or_insert(name, Breakdown {}).add(case)
         board.all_places.add(case)
         if element == :rain { board.reliability.add(case) }
