@@ -1,0 +1,53 @@
+#!/bin/sh
+# Runs a year of forecasts and readings for many places through the built program, $PROGRAM.
+set -eu
+places=${PLACES:-100}
+
+# It's always 10 degrees and dry. Each day from 9 January is forecast 1 to 7 days ahead. The
+# automatic high is a degree too warm for each day ahead, and the edited one is 3 degrees too cold.
+awk -v places="$places" 'BEGIN {
+  split("31 28 31 30 31 30 31 31 30 31 30 31", month_days)
+  for (month = 1; month <= 12; month++)
+    for (day = 1; day <= month_days[month]; day++) date[count++] = sprintf("2025-%02d-%02d", month, day)
+  date[365] = "2026-01-01"
+
+  print "place,station,zone" > "places.csv"
+  print "station,hour_ending,reported,temp_c,rain_mm" > "observations.csv"
+  print "place,date,source,issued,high_c,low_c,rain_percent" > "forecasts.csv"
+  for (place = 0; place < places; place++) {
+    print "P" place ",S" place ",UTC" > "places.csv"
+    for (hour = 1; hour <= 365 * 24; hour++) {
+      end = sprintf("%sT%02d:00:00Z", date[int(hour / 24)], hour % 24)
+      print "S" place "," end "," end ",10,0" > "observations.csv"
+    }
+    for (day = 8; day < 365; day++) for (ahead = 1; ahead <= 7; ahead++) {
+      target = "P" place "," date[day]
+      print target ",automatic," date[day - ahead] "T06:00:00Z," (10 + ahead) ",10,20" > "forecasts.csv"
+      print target ",edited," date[day - ahead] "T07:00:00Z,7,,10" > "forecasts.csv"
+    }
+  }
+}'
+
+# Looks for a whole line in the file out, however its columns are spaced.
+expect_line() {
+  tr -s ' ' < out | grep -xF -- "$1" > /dev/null || { echo "expected: $1"; tail out; exit 1; }
+}
+
+days=$((places * 357))
+"$PROGRAM" run ledger --places places.csv --forecasts forecasts.csv --observations observations.csv \
+  | tr -d , > out
+expect_line "Stored $((days * 14)) new forecasts. Cases: $((days * 21)) settled 0 revised 0 withdrawn."
+
+"$PROGRAM" report ledger > out
+expect_line "P0 1 357 3.00 (-3.00) 1.00 (+1.00) 0.00 (+0.00) 0 357 hurt"
+expect_line "(all) 3 $days 3.00 (-3.00) 3.00 (+3.00) 0.00 (+0.00) 0 0 tied"
+expect_line "(all) all $((days * 7)) 3.00 (-3.00) 4.00 (+4.00) 0.00 (+0.00) $((days * 4)) $((days * 2)) helped"
+
+# A shower revises the 7 cases for its day, and the 7 that repeat that day as yesterday.
+head -n 1 observations.csv > shower.csv
+echo "S0,2025-06-01T12:00:00Z,2025-07-01T00:00:00Z,10,2" >> shower.csv
+"$PROGRAM" run ledger --observations shower.csv > out
+expect_line "Stored 0 new forecasts. Cases: 0 settled, 14 revised, 0 withdrawn."
+
+"$PROGRAM" report ledger --place P0 > out
+expect_line "10% 7/2499 0.3% - -"
