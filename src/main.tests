@@ -195,3 +195,15 @@ test "chances of rain can be judged at one number of days ahead" with scenarios 
     expect run_command("report ledger --ahead 2").stdout.count("No predictions.") == 3
   })
 }
+
+test "a table of one line has no total" with scenarios {
+  with_ledger(() => {
+    write_file(
+      "midnight.csv",
+      "{forecast_header}Oslo,2020-01-10,automatic,2020-01-09T23:00:00Z,4,,\n",
+    )
+    expect run_command("run ledger --forecasts midnight.csv --observations weather.csv").exit_code
+      == 0
+    expect not run_command("report ledger").stdout.contains(" all ")
+  })
+}

@@ -53,10 +53,14 @@ fn verdict(totals: Scores, element: Element) -> Str {
   if gain > 0 { "helped" } else if gain < 0 { "hurt" } else { "tied" }
 }
 
-fn lines_of_place(place: Str, breakdown: Breakdown) -> List<Line> {
-  var lines = breakdown.by_days_ahead.keys()
-    .sorted()
-    .map(days => Line { place, days_ahead: "{days}", scores: breakdown.by_days_ahead[days] })
+fn lines_of_place(place: Str, breakdown: Breakdown, has_cases: fn(Scores) -> Bool) -> List<Line> {
+  var lines = List<Line>()
+  for days in breakdown.by_days_ahead.keys().sorted() {
+    totals = breakdown.by_days_ahead[days]
+    if has_cases(totals) {
+      lines.push(Line { place, days_ahead: "{days}", scores: totals })
+    }
+  }
 
   if lines.size > 1 {
     lines.push(Line { place, days_ahead: "all", scores: breakdown.total })
@@ -65,10 +69,15 @@ fn lines_of_place(place: Str, breakdown: Breakdown) -> List<Line> {
   lines
 }
 
-fn lines_of(board: Scoreboard) -> List<Line> {
-  names = board.by_place.keys().sorted()
-  lines = names.flat_map(name => lines_of_place(name, board.by_place[name]))
-  if names.size > 1 { lines + lines_of_place("(all)", board.all_places) } else { lines }
+// Leaves out the lines that have no cases, and totals that would only repeat another line.
+fn lines_of(board: Scoreboard, has_cases: fn(Scores) -> Bool) -> List<Line> {
+  names = board.by_place.keys().filter(name => has_cases(board.by_place[name].total)).sorted()
+  var lines = names.flat_map(name => lines_of_place(name, board.by_place[name], has_cases))
+  if names.size > 1 {
+    lines += lines_of_place("(all)", board.all_places, has_cases)
+  }
+
+  lines
 }
 
 // A table that has no rows is left out, with its title.
@@ -79,8 +88,8 @@ fn titled_table(title: Str, headings: List<Text>, rows: List<List<Text>>) -> Tex
   "\n{title}\n{unicode.format_table([headings] + rows, alignments)}"
 }
 
-fn edited_table(lines: [Line], element: Element) -> Text {
-  rows = lines.filter(line => line.scores.edits.cases > 0).map(line => {
+fn edited_table(board: Scoreboard, element: Element) -> Text {
+  rows = lines_of(board, shown => shown.edits.cases > 0).map(line => {
     totals = line.scores
     [line.place, line.days_ahead, "{totals.edits.cases}", error_and_bias(totals.edits, element)]
       + baseline_cells(totals.where_edited, element)
@@ -94,8 +103,8 @@ fn edited_table(lines: [Line], element: Element) -> Text {
   )
 }
 
-fn unedited_table(lines: [Line], element: Element) -> Text {
-  rows = lines.filter(line => line.scores.where_unedited.automatic.cases > 0).map(line => {
+fn unedited_table(board: Scoreboard, element: Element) -> Text {
+  rows = lines_of(board, shown => shown.where_unedited.automatic.cases > 0).map(line => {
     baselines = line.scores.where_unedited
     [line.place, line.days_ahead, "{baselines.automatic.cases}"]
       + baseline_cells(baselines, element)
@@ -151,9 +160,8 @@ table legend(element: Element) -> Str {
 }
 
 fn section(element: Element, board: Scoreboard) -> Text {
-  lines = lines_of(board)
-  body = edited_table(lines, element)
-    + unedited_table(lines, element)
+  body = edited_table(board, element)
+    + unedited_table(board, element)
     + reliability_table(board.reliability)
     + unscored_list(board.unscored)
   "== {element.title}: {legend(element)}\n{if body.is_empty() { "\nNo predictions.\n" } else { body }}"

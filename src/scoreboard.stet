@@ -1,4 +1,5 @@
 // Gathers a ledger's cases into scores, by place and by days ahead.
+import cli
 import time { Date }
 import ./cases { Unscored }
 import ./elements { Element }
@@ -11,6 +12,8 @@ pub data Selection {
   from: Date? = none,   // only this local date and later ones
   to: Date? = none,     // only this local date and earlier ones
 } where not (from is some(first) and to is some(last) and first > last), "--from is after --to"
+
+pub Selection is cli.Cli { place as "--place NAME" }
 
 fn Selection.has_place(self, name: Name) -> Bool { @place is none or @place == name }
 
