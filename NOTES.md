@@ -24,3 +24,22 @@
 4. Each prediction counts once, however often it's loaded or its observations are corrected.
 5. A station's latest word stands, in whatever order the files arrive.
 6. A run stores everything that it was given, or nothing.
+
+## Other rules
+- Days ahead are counted in local dates. An edited case takes them, and its yesterday, from the edit.
+- The high, the low and rain are paired and settled separately. A blank in a forecast leaves that
+  source's earlier prediction standing.
+- A day's high and low are the extremes of its hourly temperatures. The reading that ends at midnight
+  belongs to the day that it closes.
+- A blank in a correction takes the value away, and withdraws the cases that needed it.
+- A stored forecast can't be changed: different numbers with the same place, date, source and issue
+  time are refused. So is a reading that differs from the standing one and has its `reported` time.
+- A reading is refused if it was reported before its hour ended, or later than this machine's clock.
+- A row for an unknown place or station is refused. Names are compared exactly, apart from the spaces
+  around them. Places may share a station.
+- Temperatures run from -95 to 65 °C with 2 decimals, and an hour's rain from 0 to 500 mm with 3, so
+  that codes such as -99 and 999 aren't taken for weather. A chance is a whole percent.
+- `--amend-places` rescores a place's whole history. If a station is replaced from some date on, add
+  a new place.
+- `--ahead` narrows the scores, but not the counts of predictions that aren't scored.
+- Time zones come from the copy of the tz database that's built into the program.

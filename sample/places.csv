@@ -1,0 +1,2 @@
+place,station,zone
+Bergen,ENBR,Europe/Oslo
