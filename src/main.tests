@@ -207,3 +207,17 @@ test "a table of one line has no total" with scenarios {
     expect not run_command("report ledger").stdout.contains(" all ")
   })
 }
+
+test "amending a place's zone rescores its history" with scenarios {
+  with_ledger(() => {
+    _ = run_command("run ledger --observations weather.csv")
+    write_file("utc.csv", "place,station,zone\nOslo,ENGM,UTC\n")
+    expect run_command("run ledger --places utc.csv").stderr.contains("--amend-places")
+
+    // The readings stop an hour before 10 January ends in UTC.
+    expect run_command("run ledger --places utc.csv --amend-places")
+      == summary_of("0 settled, 0 revised, 3 withdrawn")
+    expect run_command("run ledger --places places.csv --amend-places")
+      == summary_of("3 settled, 0 revised, 0 withdrawn")
+  })
+}
