@@ -92,6 +92,9 @@ fn main() -> u8 {
     return io.report(1, "hindsight: {system.unquoted_line(message)}")
   }
 
-  io.write_stdout(output) catch e { return io.report(3, "hindsight: output was lost: {e}") }
+  io.with_stdout(add => add(output)) catch e {
+    return io.report(3, "hindsight: output was lost: {e}")
+  }
+
   0
 }

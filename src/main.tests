@@ -1,6 +1,7 @@
 // These tests run the real main on a simulated machine.
 import server/scenarios {
-  CommandResult, check_all_or_nothing, check_concurrent, read_file_bytes, run_command, write_file,
+  CommandResult, check_all_or_nothing, check_concurrent, read_file_bytes, run_command,
+  start_command, write_file,
 }
 import ./samples { at }
 
@@ -219,5 +220,13 @@ test "amending a place's zone rescores its history" with scenarios {
       == summary_of("0 settled, 0 revised, 3 withdrawn")
     expect run_command("run ledger --places places.csv --amend-places")
       == summary_of("3 settled, 0 revised, 0 withdrawn")
+  })
+}
+
+test "a closed pipe ends a report as it does other commands" with scenarios {
+  with_ledger(() => {
+    process = start_command("report ledger")
+    process.close_output()
+    expect process.wait_for_exit(1m) == 141
   })
 }
