@@ -41,9 +41,18 @@ pub fn Station.record(edit self, hour: Hour, reading: Reading) {
   @readings[hour] = reading
 }
 
-pub fn Station.temperature(self, hour: Hour) -> Value? { (try @readings.get(hour)).temperature }
+pub fn Station.temperature(self, hour: Hour) -> Value? {
+  claim result == if @readings.get(hour) is some(reading) { reading.temperature } else { none }
 
-pub fn Station.rain(self, hour: Hour) -> HourlyRain? { (try @readings.get(hour)).rain }
+  (try @readings.get(hour)).temperature
+}
+
+pub fn Station.rain(self, hour: Hour) -> HourlyRain? {
+  // Neither a missing hour nor a blank is taken for 0 mm.
+  claim result == if @readings.get(hour) is some(reading) { reading.rain } else { none }
+
+  (try @readings.get(hour)).rain
+}
 
 // Returns none unless each of the hours has a temperature.
 fn Station.temperatures(self, hours: [Hour]) -> List<Value>? {
@@ -82,6 +91,24 @@ pub fn Station.observed(self, element: Element, hours: [Hour]) -> Value? {
     }
   }
 
+  // Rain is judged by the day's total, however it's spread over the hours.
+  claim if element == :rain and result is some(outcome) {
+    outcome == if hours.sum(hour => @rain(hour) else 0) >= 0.2 { 1 } else { 0 }
+  }
+
+  // The high and the low were each measured in some hour, and no hour went beyond them.
+  claim if element != :rain and result is some(extreme) {
+    any hour in hours { @temperature(hour) == extreme }
+  }
+
+  claim if element == :high and result is some(high) {
+    every hour in hours { @temperature(hour) is some(degrees) and degrees <= high }
+  }
+
+  claim if element == :low and result is some(low) {
+    every hour in hours { @temperature(hour) is some(degrees) and degrees >= low }
+  }
+
   if hours.is_empty() { return none }
   match element {
     :high => (try @temperatures(hours)).max()
@@ -92,6 +119,8 @@ pub fn Station.observed(self, element: Element, hours: [Hour]) -> Value? {
 
 // Returns the local dates that have any reading.
 pub fn Station.dates(self, local: Zone) -> Set<Date> {
+  claim every hour, _ in @readings { result.has(calendar.date_of(hour, local)) }
+
   Set.of(@readings.map((hour, _) => calendar.date_of(hour, local)))
 }
 
@@ -99,8 +128,21 @@ pub fn Station.dates(self, local: Zone) -> Set<Date> {
 pub fn Station.daily(self, element: Element, local: Zone) -> Map<Date, Value> {
   claim every date, value in result { @observed(element, calendar.hours_of(date, local)) == value }
 
+  // No day that has a reading is overlooked.
+  claim every hour, _ in @readings {
+    date = calendar.date_of(hour, local)
+    result.get(date) == @observed(element, calendar.hours_of(date, local))
+  }
+
+  dates = @dates(local)
   var days = Map<Date, Value>()
-  for date in @dates(local) {
+  for date in dates {
+    invariant every done in dates {
+      _rest.has(done)
+        or days.has(done)
+        or @observed(element, calendar.hours_of(done, local)) is none
+    }
+
     if @observed(element, calendar.hours_of(date, local)) is some(value) { days[date] = value }
   }
 

@@ -36,3 +36,11 @@ test "a correction stands when the original is loaded again" {
   expect station.temperature(0) == 2
   expect station.rain(0) is none
 }
+
+test "drizzle adds up to a wet day, though no hour is wet alone" {
+  var station = Station()
+  hours = List.filled_by(24, hour => Int(hour))
+  for hour in hours { station.record(hour, reading_at(0, 1, 0.1)) }
+  expect station.rainfall(hours) == 2.4
+  expect station.observed(:rain, hours) == wet
+}
