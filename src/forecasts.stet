@@ -28,6 +28,16 @@ pub fn Series.add(edit self, forecast: Forecast) -> Bool {
   claim if succeeds { @forecasts.has(forecast) }
   claim if (old @forecasts).has(forecast) { succeeds and @forecasts == old @forecasts }
 
+  // Nothing else is added, and only a forecast that contradicts a stored one is refused.
+  claim every stored in @forecasts { stored == forecast or (old @forecasts).has(stored) }
+  claim fails
+    == any stored in old @forecasts { stored.issued == forecast.issued and stored != forecast }
+  claim if succeeds {
+    result == not (old @forecasts).has(forecast)
+  } else {
+    @forecasts == old @forecasts
+  }
+
   at = @forecasts.partition_point(stored => stored.issued < forecast.issued)
   if @forecasts.get(at) is some(stored) and stored.issued == forecast.issued {
     if stored != forecast { fail ConflictingForecast {} }
@@ -54,8 +64,20 @@ pub spec fn in_issue_order(predictions: [Prediction]) -> Bool {
   }
 }
 
+spec fn Forecast.states(self, element: Element, prediction: Prediction) -> Bool {
+  prediction.issued == @issued and match element {
+    :high => @high == prediction.value
+    :low => @low == prediction.value
+    :rain => @rain_chance is some(percent) and percent == prediction.value.units
+  }
+}
+
 pub fn Series.predictions(self, element: Element) -> List<Prediction> {
+  // It has what each forecast states about the element, once, and nothing else.
   claim in_issue_order(result)
+  claim every prediction: Prediction {
+    result.has(prediction) == any forecast in @forecasts { forecast.states(element, prediction) }
+  }
 
   @forecasts.filter_map(forecast => forecast.prediction(element))
 }

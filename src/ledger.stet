@@ -35,7 +35,51 @@ pub table Refusal      | message: Str {
 
 pub fn Ledger.new() -> Ledger { Ledger { places: Map(), stations: Map() } }
 
+spec fn Ledger.has_forecast(
+  self,
+  name: Name,
+  date: ForecastDate,
+  source: Source,
+  forecast: Forecast,
+) -> Bool {
+  @places.get(name) is some(place) and place.days.get(date) is some(day) and match source {
+    :automatic => day.automatic.forecasts.has(forecast)
+    :edited => day.edited.forecasts.has(forecast)
+  }
+}
+
+spec fn Ledger.reading(self, station: Name, hour: Hour) -> Reading? {
+  (try @stations.get(station)).reading(hour)
+}
+
 pub fn Ledger.add_place(edit self, name: Name, site: Site, may_amend: Bool = false) {
+  spec known = (old @places).get(name)
+
+  // No reading changes, whether its station is shared with this place or no longer used.
+  claim every station: Name, hour: Hour {
+    @reading(station, hour) == (old self).reading(station, hour)
+  }
+
+  claim every station, _ in old @stations { @stations.has(station) }
+
+  // No place loses a forecast, and no other place changes.
+  claim if known is some(was) {
+    @places.get(name) is some(now) and identical(now.days, was.days)
+  }
+
+  claim every other: Name {
+    other == name or identical(@places.get(other), (old @places).get(other))
+  }
+
+  // A place's site only changes when that's asked for.
+  claim fails
+    == (tzdata.load(site.zone_name) is none
+      or (known is some(was) and was.site != site and not may_amend))
+  claim if fails { identical(self, old self) }
+  claim if succeeds {
+    @places.get(name)?.site == site and @stations.has(site.station)
+  }
+
   if tzdata.load(site.zone_name) is none { fail Refusal.unknown_zone }
   edit place = @places.get_or_insert(name, Place { site, days: Map() })
   if place.site != site and not may_amend { fail Refusal.changed_place }
@@ -51,12 +95,47 @@ pub fn Ledger.add_forecast(
   source: Source,
   forecast: Forecast,
 ) -> Bool {
+  // It's filed under its own place, date and source, and no other forecast comes or goes.
+  claim every n: Name, d: ForecastDate, s: Source, f: Forecast {
+    @has_forecast(n, d, s, f)
+      == ((old self).has_forecast(n, d, s, f)
+        or (succeeds and (n, d, s, f) == (name, date, source, forecast)))
+  }
+
+  claim every other: Name { @places.get(other)?.site == (old @places).get(other)?.site }
+  claim identical(@stations, old @stations)
+
+  // It's only refused if its place is unknown, or it contradicts a stored forecast.
+  claim succeeds
+    == (@places.has(name) and every stored: Forecast {
+      if (old self).has_forecast(name, date, source, stored) {
+        stored.issued != forecast.issued or stored == forecast
+      }
+    })
+
   edit place = @places.get(name) else fail Refusal.unknown_place
   edit day = place.days.get_or_insert(date, DayForecasts())
   day.add(source, forecast) catch _ { fail Refusal.conflicting_forecast }
 }
 
 pub fn Ledger.add_reading(edit self, name: Name, hour: Hour, reading: Reading) {
+  spec known = (old self).reading(name, hour)
+
+  // The station's latest word stands, and no other station or hour is touched.
+  claim if succeeds {
+    @reading(name, hour)
+      == if known is some(kept) and kept.reported > reading.reported { kept } else { reading }
+  }
+
+  claim every n: Name, h: Hour {
+    (succeeds and (n, h) == (name, hour)) or @reading(n, h) == (old self).reading(n, h)
+  }
+
+  claim fails
+    == (not (old @stations).has(name)
+      or (known is some(kept) and kept.reported == reading.reported and kept != reading))
+  claim identical(@places, old @places)
+
   edit station = @stations.get(name) else fail Refusal.unknown_station
   station.record(hour, reading) catch _ { fail Refusal.conflicting_reading }
 }

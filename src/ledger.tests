@@ -45,3 +45,21 @@ test "unknown names are refused" {
   expect ledger.add_forecast("Oslo", on("2026-01-10"), :edited, forecast()) fails :unknown_place
   expect ledger.add_reading("ENGM", 0, reading) fails :unknown_station
 }
+
+test "a station keeps its readings when it's shared, named again, or left and taken up again" {
+  var ledger = Ledger()
+  ledger.add_place("Oslo", site)
+  ledger.add_reading("ENGM", 0, Reading { reported: Moment.epoch(), temperature: 1, rain: 2 })
+
+  ledger.add_place("Jessheim", site)
+  ledger.add_place("Oslo", site)
+  for name in ["Oslo", "Jessheim"] { expect ledger.station_of(ledger.places[name]).rain(0) == 2 }
+
+  for name in ["Oslo", "Jessheim"] {
+    ledger.add_place(name, Site { ..site, station: "ENFB" }, may_amend: true)
+    expect ledger.station_of(ledger.places[name]).rain(0) is none
+  }
+
+  ledger.add_place("Oslo", site, may_amend: true)
+  expect ledger.station_of(ledger.places["Oslo"]).rain(0) == 2
+}

@@ -23,6 +23,8 @@ pub Station is Bytes
 
 pub fn Station.new() -> Station { Station { readings: Map() } }
 
+pub spec fn Station.reading(self, hour: Hour) -> Reading? { @readings.get(hour) }
+
 // Keeps whichever reading of the hour was reported last.
 pub fn Station.record(edit self, hour: Hour, reading: Reading) {
   spec known = (old @readings).get(hour)
