@@ -32,8 +32,19 @@ fn first_hour_from(start: Moment) -> Hour { start.micros().ceil_div(micros_per_h
 
 // Counts local dates, so a forecast for tomorrow is 1 day ahead at any time of today.
 pub fn days_ahead(issued: Moment, date: Date, local: Zone) -> Int {
+  claim local.to_local(issued).date.day_number() + result == date.day_number()
+
   time.days_between(local.to_local(issued).date, date)
 }
 
 // Returns the last local day that had ended at this time.
-pub fn yesterday_at(now: Moment, local: Zone) -> Date? { local.to_local(now).date.plus_days(-1) }
+pub fn yesterday_at(now: Moment, local: Zone) -> Date? {
+  spec today = local.to_local(now).date
+  claim if result is some(day) {
+    day.day_number() + 1 == today.day_number()
+  } else {
+    today.year == 0
+  }
+
+  local.to_local(now).date.plus_days(-1)
+}

@@ -9,7 +9,11 @@ import ./forecasts { Prediction, in_issue_order }
 pub data Pair { automatic: Prediction, edited: Prediction? }
 
 // An edited pair dates from its edit, which is when its rivals were all there to choose from.
-fn Pair.issued(self) -> Moment { (@edited else @automatic).issued }
+fn Pair.issued(self) -> Moment {
+  claim result == if @edited is some(edited) { edited.issued } else { @automatic.issued }
+
+  (@edited else @automatic).issued
+}
 
 // One contest among the rivals.
 pub data Case { pair: Pair, days_ahead: Int, yesterday: Value, observed: Value }
@@ -41,6 +45,8 @@ fn on_time(predictions: [Prediction], day_began: Moment) -> [Prediction] {
   claim in_issue_order(result)
   claim every kept in result { kept.issued <= day_began }
   claim every given in predictions { given.issued > day_began or result.has(given) }
+  claim result == predictions.filter(given => given.issued <= day_began)
+  claim result.is_prefix_of(predictions)
 
   predictions[..predictions.partition_point(prediction => prediction.issued <= day_began)]
 }
@@ -63,6 +69,10 @@ fn pair_up(automatic: [Prediction], edits: [Prediction]) -> List<Pair> {
     if pair.edited is some(edited) { edits.has(edited) }
   }
 
+  claim every pair in result {
+    pair.edited == edits.last_where(edited => was_latest(pair.automatic, automatic, edited.issued))
+  }
+
   claim every j in 0..result.size {
     every i in 0..j { share_no_prediction(result[i], result[j]) }
   }
@@ -71,6 +81,26 @@ fn pair_up(automatic: [Prediction], edits: [Prediction]) -> List<Pair> {
     automatic: automatic[at],
     edited: edits.last_where(edited => was_standing(automatic, at, edited.issued)),
   })
+}
+
+// Whether `standing` was the latest of the automatic predictions at this time.
+spec fn was_latest(standing: Prediction, automatic: [Prediction], then: Moment) -> Bool {
+  standing.issued <= then and not any other in automatic { standing.issued < other.issued <= then }
+}
+
+// The pairs that are to be scored once their weather is in: each timely automatic prediction, with
+// the last timely edit that was made while it stood.
+spec fn due_pairs(automatic: [Prediction], edits: [Prediction], day_began: Moment) -> [Pair] {
+  automatic.filter(standing => standing.issued <= day_began).map(standing => Pair {
+    automatic: standing,
+    edited: edits.last_where(
+      edited => edited.issued <= day_began and was_latest(standing, automatic, edited.issued)
+    ),
+  })
+}
+
+spec fn yesterday_of(pair: Pair, local: Zone, weather: Map<Date, Value>) -> Value? {
+  weather.get(try calendar.yesterday_at(pair.issued(), local))
 }
 
 // Settles the predictions of one element for one date. `weather` has that element's value on each
@@ -83,6 +113,14 @@ pub fn settle(
   weather: Map<Date, Value>,
 ) -> Settlement {
   proved require in_issue_order(automatic) and in_issue_order(edits)
+  spec due = due_pairs(automatic, edits, local.start_of_day(date))
+
+  // A pair is scored exactly when its day and its yesterday are both complete.
+  claim result.cases.map(case => case.pair)
+    == due.filter(pair => weather.has(date) and yesterday_of(pair, local, weather) is not none)
+  claim every case in result.cases {
+    case.days_ahead == calendar.days_ahead(case.pair.issued(), date, local)
+  }
 
   // A forecast issued after its day began is never scored.
   claim every case in result.cases {
@@ -111,9 +149,23 @@ pub fn settle(
       + result.unscored.awaiting_weather
       + result.unscored.awaiting_yesterday
 
+  // Each reason is the true one. With the sum above, these leave only one count of unpaired edits.
+  claim result.unscored.late
+    == (automatic + edits).count(given => given.issued > local.start_of_day(date))
+  claim result.unscored.awaiting_weather
+    == if weather.has(date) { 0 } else { due.sum(pair => pair.prediction_count()) }
+  claim result.unscored.awaiting_yesterday
+    == due
+      .filter(pair => weather.has(date) and yesterday_of(pair, local, weather) is none)
+      .sum(pair => pair.prediction_count())
+
   day_began = local.start_of_day(date)
   timely_edits = on_time(edits, day_began)
   pairs = pair_up(on_time(automatic, day_began), timely_edits)
+  prove pairs.size == due.size
+  prove every at, pair in pairs { pair.automatic == due[at].automatic }
+  prove every at, pair in pairs { pair.edited == due[at].edited }
+  prove pairs == due
   var cases = List<Case>()
   var unscored = Unscored {
     late: automatic.size - pairs.size + edits.size - timely_edits.size,
