@@ -146,6 +146,35 @@ pub fn Ledger.station_of(self, place: Place) -> read Station {
 
 // Settles one element on each date that was forecast for the place.
 pub fn Ledger.settle(self, place: Place, element: Element) -> List<(Date, Settlement)> {
+  spec own_zone = tzdata.load(place.site.zone_name)
+  spec own_station = @stations.get(place.site.station)
+
+  // Each date is settled once, from its own forecasts, in the place's zone and by its station.
+  claim result.size == place.days.size
+  claim every at, day in place.days.entry_list() {
+    own_zone is some(there)
+      and own_station is some(station)
+      and result[at].0 == day.key
+      and result[at].1 == cases.settle(
+        day.value.automatic.predictions(element),
+        day.value.edited.predictions(element),
+        day.key,
+        there,
+        station.daily(element, there),
+      )
+  }
+
+  // Nothing is scored that was issued after its day began there, or whose day has a gap there.
+  claim every (date, settlement) in result {
+    every case in settlement.cases {
+      own_zone is some(there)
+        and own_station is some(station)
+        and case.pair.automatic.issued <= there.start_of_day(date)
+        and (if case.pair.edited is some(edited) { edited.issued <= there.start_of_day(date) })
+        and station.observed(element, calendar.hours_of(date, there)) == case.observed
+    }
+  }
+
   local = place.site.local_zone()
   weather = @station_of(place).daily(element, local)
   place.days.map((date, day) => {

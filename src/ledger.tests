@@ -63,3 +63,29 @@ test "a station keeps its readings when it's shared, named again, or left and ta
   ledger.add_place("Oslo", site, may_amend: true)
   expect ledger.station_of(ledger.places["Oslo"]).rain(0) == 2
 }
+
+test "each place's day begins in its own zone" {
+  var ledger = Ledger()
+  zones = ["Asia/Tokyo", "America/Denver"]
+  first = each(0, 1)
+  for name in [zones[first], zones[1 - first]] {
+    ledger.add_place(name, Site { ..site, zone_name: name })
+    evening = Forecast { ..forecast(), issued: at("2026-01-09T20:00:00Z") }
+    expect ledger.add_forecast(name, on("2026-01-10"), :automatic, evening)
+  }
+
+  start = calendar.hour_ending(at("2026-01-07T00:00:00Z")) else panic("a whole hour")
+  for hour in start..start + 5 * 24 {
+    ledger.add_reading("ENGM", hour, Reading {
+      reported: calendar.end_of(hour),
+      temperature: 1,
+      rain: 0,
+    })
+  }
+
+  expect ledger.settle(ledger.places["Asia/Tokyo"], :high)[0].1
+    == Settlement { cases: [], unscored: cases.Unscored { late: 1 } }
+  expect ledger.settle(ledger.places["America/Denver"], :high)[0].1.cases
+      .map(case => case.days_ahead)
+    == [1]
+}
