@@ -31,7 +31,7 @@ fn Breakdown.add(edit self, case: cases.Case) {
 pub data Scoreboard {
   by_place: Map<Name, Breakdown> = Map(),
   all_places: Breakdown = Breakdown {},
-  reliability: Reliability = Reliability {},
+  reliability: Reliability = Reliability(),
   unscored: Unscored = Unscored {},
 }
 

@@ -181,13 +181,12 @@ test "scores match the model, with every row loaded twice and in any order" (see
   for element in Element.all {
     board = gather(kept, element, Selection {})
     contests = world.contests(element)
-    expect_scores(board.all_places.total, contests)
-    expect (board.by_place.get("Oslo") else Breakdown {}) == board.all_places
-    for ahead in 0..=3 {
-      expect_scores(
-        board.all_places.by_days_ahead.get(ahead) else Scores(),
-        contests.filter(c => c.ahead == ahead),
-      )
+    for breakdown in [board.all_places, board.by_place.get("Oslo") else Breakdown {}] {
+      expect_scores(breakdown.total, contests)
+      expect Set.of(breakdown.by_days_ahead.keys()) == Set.of(contests.map(c => c.ahead))
+      for ahead, totals in breakdown.by_days_ahead {
+        expect_scores(totals, contests.filter(c => c.ahead == ahead))
+      }
     }
 
     if element != :rain { continue }

@@ -23,7 +23,7 @@ test "a case that wasn't edited stays out of the edits' comparison" {
 }
 
 test "each stated chance is counted for whoever stated it" {
-  var reliability = Reliability {}
+  var reliability = Reliability()
   reliability.add(case_of(automatic: 0.3, edited: 0.6, yesterday: 0, observed: wet))
   reliability.add(case_of(automatic: 0.3, edited: none, yesterday: 1, observed: elements.dry))
   expect reliability.by_chance[0.3] == Frequencies {
