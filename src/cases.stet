@@ -35,6 +35,16 @@ pub fn Unscored.add(edit self, more: Unscored) {
 
 pub data Settlement { cases: List<Case>, unscored: Unscored }
 
+// Whether these are the counts of `earlier`, with those of `days` added.
+pub spec fn Unscored.extends(self, earlier: Unscored, days: [Settlement]) -> Bool {
+  @late == earlier.late + days.sum(day => day.unscored.late)
+    and @unpaired_edits == earlier.unpaired_edits + days.sum(day => day.unscored.unpaired_edits)
+    and @awaiting_weather
+      == earlier.awaiting_weather + days.sum(day => day.unscored.awaiting_weather)
+    and @awaiting_yesterday
+      == earlier.awaiting_yesterday + days.sum(day => day.unscored.awaiting_yesterday)
+}
+
 pub fn Pair.prediction_count(self) -> Int {
   if @edited is none { 1 } else { 2 }
 }

@@ -1,7 +1,7 @@
 // Gathers a ledger's cases into scores, by place and by days ahead.
 import cli
 import time { Date }
-import ./cases { Unscored }
+import ./cases { Case, Settlement, Unscored }
 import ./elements { Element }
 import ./ledger { Ledger, Name }
 import ./scores { Reliability, Scores }
@@ -20,9 +20,19 @@ fn Selection.has_place(self, name: Name) -> Bool { @place is none or @place == n
 fn Selection.has_date(self, date: Date) -> Bool { (@from else date) <= date <= (@to else date) }
 
 // The scores of one place, or of all of them.
-pub data Breakdown { by_days_ahead: Map<Int, Scores> = Map(), total: Scores = Scores() }
+pub type Breakdown {
+  pub readonly by_days_ahead: Map<Int, Scores> = Map(),
+  pub readonly total: Scores = Scores(),
+}
+  // Each case in the total is under its own number of days ahead, and no other.
+  claim every days: Int {
+    (if @by_days_ahead.get(days) is some(part) { part.counted } else { [] })
+      == @total.counted.filter(case => case.days_ahead == days)
+  }
 
-fn Breakdown.add(edit self, case: cases.Case) {
+fn Breakdown.add(edit self, case: Case) {
+  claim @total.counted == (old @total).counted + [case]
+
   @by_days_ahead.get_or_insert(case.days_ahead, Scores()).add(case)
   @total.add(case)
 }
@@ -35,19 +45,129 @@ pub data Scoreboard {
   unscored: Unscored = Unscored {},
 }
 
+spec fn Selection.within_dates(self, settled: [(Date, Settlement)]) -> [Settlement] {
+  settled.flat_map(((date, settlement)) => {
+    is_outside = (@from is some(first) and date < first) or (@to is some(last) and date > last)
+    if is_outside { [] } else { [settlement] }
+  })
+}
+
+spec fn Selection.days_at(self, kept: Ledger, name: Name, element: Element) -> [Settlement] {
+  place = kept.places.get(name) else return []
+  if @place is some(only) and only != name {
+    []
+  } else {
+    @within_dates(kept.settle(place, element))
+  }
+}
+
+spec fn Selection.cases_among(self, scored: [Case]) -> [Case] {
+  scored.filter(case => @ahead is none or @ahead == case.days_ahead)
+}
+
+spec fn Selection.cases_on(self, days: [Settlement]) -> [Case] {
+  days.flat_map(day => @cases_among(day.cases))
+}
+
+spec fn Scoreboard.counted_at(self, name: Name) -> [Case] {
+  if @by_place.get(name) is some(breakdown) { breakdown.total.counted } else { [] }
+}
+
+// Whether this has the cases of `earlier`, and then `added` for one place.
+spec fn Scoreboard.extends(
+  self,
+  earlier: Scoreboard,
+  name: Name,
+  element: Element,
+  added: [Case],
+) -> Bool {
+  @all_places.total.counted == earlier.all_places.total.counted + added
+    and @counted_at(name) == earlier.counted_at(name) + added
+    and (every other: Name {
+      other == name or @counted_at(other) == earlier.counted_at(other)
+    })
+    and @reliability.counted
+      == earlier.reliability.counted + if element == :rain { added } else { [] }
+}
+
+fn Scoreboard.add_cases(
+  edit self,
+  name: Name,
+  element: Element,
+  scored: [Case],
+  selection: Selection,
+) {
+  claim @extends(old self, name, element, selection.cases_among(scored))
+
+  for at, case in scored {
+    invariant @extends(old self, name, element, selection.cases_among(scored[..at]))
+
+    if selection.ahead is some(days) and case.days_ahead != days { continue }
+    @by_place.get_or_insert(name, Breakdown {}).add(case)
+    @all_places.add(case)
+    if element == :rain { @reliability.add(case) }
+  }
+}
+
+fn Scoreboard.add_place(
+  edit self,
+  name: Name,
+  element: Element,
+  settled: [(Date, Settlement)],
+  selection: Selection,
+) {
+  spec days = selection.within_dates(settled)
+  claim @extends(old self, name, element, selection.cases_on(days))
+  claim @unscored.extends(old @unscored, days)
+
+  for at, (date, settlement) in settled {
+    spec done = selection.within_dates(settled[..at])
+
+    invariant @extends(old self, name, element, selection.cases_on(done))
+    invariant @unscored.extends(old @unscored, done)
+
+    if not selection.has_date(date) { continue }
+    @unscored.add(settlement.unscored)
+    @add_cases(name, element, settlement.cases, selection)
+  }
+}
+
 pub fn gather(kept: Ledger, element: Element, selection: Selection) -> Scoreboard {
+  spec entries = kept.places.entry_list()
+  spec days = entries.flat_map(entry => selection.days_at(kept, entry.key, element))
+
+  // Each selected case is counted once for its place, once for all places and, if it's of rain,
+  // once among the stated chances. Nothing else is.
+  claim every name: Name {
+    result.counted_at(name) == selection.cases_on(selection.days_at(kept, name, element))
+  }
+
+  claim result.all_places.total.counted == selection.cases_on(days)
+  claim result.reliability.counted == if element == :rain { selection.cases_on(days) } else { [] }
+  claim result.unscored.extends(Unscored {}, days)
+
   var board = Scoreboard {}
   for name, place in kept.places {
-    if not selection.has_place(name) { continue }
-    for (date, settlement) in kept.settle(place, element) {
-      if not selection.has_date(date) { continue }
-      board.unscored.add(settlement.unscored)
-      for case in settlement.cases {
-        if selection.ahead is some(days) and case.days_ahead != days { continue }
-        board.by_place.get_or_insert(name, Breakdown {}).add(case)
-        board.all_places.add(case)
-        if element == :rain { board.reliability.add(case) }
-      }
+    spec done = entries[..entries.size - _rest.size()].flat_map(
+      entry => selection.days_at(kept, entry.key, element)
+    )
+
+    invariant every other: Name {
+      board.counted_at(other)
+        == if _rest.has(other) {
+          []
+        } else {
+          selection.cases_on(selection.days_at(kept, other, element))
+        }
+    }
+
+    invariant board.all_places.total.counted == selection.cases_on(done)
+    invariant board.reliability.counted
+      == if element == :rain { board.all_places.total.counted } else { [] }
+    invariant board.unscored.extends(Unscored {}, done)
+
+    if selection.has_place(name) {
+      board.add_place(name, element, kept.settle(place, element), selection)
     }
   }
 
