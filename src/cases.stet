@@ -33,6 +33,10 @@ pub fn Unscored.add(edit self, more: Unscored) {
   @awaiting_yesterday += more.awaiting_yesterday
 }
 
+pub spec fn Unscored.total(self) -> Int {
+  @late + @unpaired_edits + @awaiting_weather + @awaiting_yesterday
+}
+
 pub data Settlement { cases: List<Case>, unscored: Unscored }
 
 // Whether these are the counts of `earlier`, with those of `days` added.
@@ -47,6 +51,10 @@ pub spec fn Unscored.extends(self, earlier: Unscored, days: [Settlement]) -> Boo
 
 pub fn Pair.prediction_count(self) -> Int {
   if @edited is none { 1 } else { 2 }
+}
+
+pub spec fn Settlement.prediction_count(self) -> Int {
+  @cases.sum(case => case.pair.prediction_count()) + @unscored.total()
 }
 
 fn on_time(predictions: [Prediction], day_began: Moment) -> [Prediction] {
@@ -152,12 +160,7 @@ pub fn settle(
     }
   }
 
-  claim automatic.size + edits.size
-    == result.cases.sum(case => case.pair.prediction_count())
-      + result.unscored.late
-      + result.unscored.unpaired_edits
-      + result.unscored.awaiting_weather
-      + result.unscored.awaiting_yesterday
+  claim automatic.size + edits.size == result.prediction_count()
 
   // Each reason is the true one. With the sum above, these leave only one count of unpaired edits.
   claim result.unscored.late

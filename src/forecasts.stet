@@ -72,9 +72,19 @@ spec fn Forecast.states(self, element: Element, prediction: Prediction) -> Bool 
   }
 }
 
+// How many of the forecasts don't leave this element blank.
+pub spec fn Series.prediction_count(self, element: Element) -> Int {
+  @forecasts.count(forecast => match element {
+    :high => forecast.high is not none
+    :low => forecast.low is not none
+    :rain => forecast.rain_chance is not none
+  })
+}
+
 pub fn Series.predictions(self, element: Element) -> List<Prediction> {
   // It has what each forecast states about the element, once, and nothing else.
   claim in_issue_order(result)
+  claim result.size == @prediction_count(element)
   claim every prediction: Prediction {
     result.has(prediction) == any forecast in @forecasts { forecast.states(element, prediction) }
   }

@@ -21,6 +21,13 @@ pub fn Site.local_zone(self) -> Zone {
 
 pub data Place { site: Site, days: Map<ForecastDate, DayForecasts> }
 
+pub spec fn Place.prediction_count(self, element: Element) -> Int {
+  @days.entry_list().sum(
+    day => day.value.automatic.prediction_count(element)
+      + day.value.edited.prediction_count(element)
+  )
+}
+
 pub type Ledger { pub readonly places: Map<Name, Place>, stations: Map<Name, Station> }
 pub Ledger is Bytes { is_saved = true }
 
@@ -151,6 +158,8 @@ pub fn Ledger.settle(self, place: Place, element: Element) -> List<(Date, Settle
 
   // Each date is settled once, from its own forecasts, in the place's zone and by its station.
   claim result.size == place.days.size
+  claim result.sum(((_, settlement)) => settlement.prediction_count())
+    == place.prediction_count(element)
   claim every at, day in place.days.entry_list() {
     own_zone is some(there)
       and own_station is some(station)

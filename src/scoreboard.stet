@@ -46,6 +46,10 @@ pub data Scoreboard {
 }
 
 spec fn Selection.within_dates(self, settled: [(Date, Settlement)]) -> [Settlement] {
+  claim if @from is none and @to is none {
+    result.sum(day => day.prediction_count()) == settled.sum(((_, day)) => day.prediction_count())
+  }
+
   settled.flat_map(((date, settlement)) => {
     is_outside = (@from is some(first) and date < first) or (@to is some(last) and date > last)
     if is_outside { [] } else { [settlement] }
@@ -146,6 +150,17 @@ pub fn gather(kept: Ledger, element: Element, selection: Selection) -> Scoreboar
   claim result.reliability.counted == if element == :rain { selection.cases_on(days) } else { [] }
   claim result.unscored.extends(Unscored {}, days)
 
+  // A full report accounts for every stored prediction once: two for each edited case, one for
+  // each case that was left alone, and the rest under their reasons.
+  claim if selection == Selection {} {
+    totals = result.all_places.total
+    2 * totals.edits.cases + totals.where_unedited.automatic.cases + result.unscored.total()
+      == entries.sum(entry => entry.value.prediction_count(element))
+  } by {
+    totals_count_predictions(result.all_places.total)
+    days_count_predictions(days)
+  }
+
   var board = Scoreboard {}
   for name, place in kept.places {
     spec done = entries[..entries.size - _rest.size()].flat_map(
@@ -165,11 +180,35 @@ pub fn gather(kept: Ledger, element: Element, selection: Selection) -> Scoreboar
     invariant board.reliability.counted
       == if element == :rain { board.all_places.total.counted } else { [] }
     invariant board.unscored.extends(Unscored {}, done)
+    invariant if selection == Selection {} {
+      done.sum(day => day.prediction_count()) == entries[..entries.size - _rest.size()].sum(
+        entry => entry.value.prediction_count(element)
+      )
+    }
 
+    prove identical(kept.places.get(name), place)
     if selection.has_place(name) {
       board.add_place(name, element, kept.settle(place, element), selection)
+      prove if selection == Selection {} {
+        selection.days_at(kept, name, element).sum(day => day.prediction_count())
+          == place.prediction_count(element)
+      }
     }
   }
 
   board
+}
+
+proof fn totals_count_predictions(totals: Scores) {
+  claim 2 * totals.edits.cases + totals.where_unedited.automatic.cases
+    == totals.counted.sum(case => case.pair.prediction_count())
+}
+
+proof fn days_count_predictions(days: [Settlement]) {
+  claim days.sum(day => day.prediction_count())
+    == Selection {}.cases_on(days).sum(case => case.pair.prediction_count())
+      + days.sum(day => day.unscored.late)
+      + days.sum(day => day.unscored.unpaired_edits)
+      + days.sum(day => day.unscored.awaiting_weather)
+      + days.sum(day => day.unscored.awaiting_yesterday)
 }
