@@ -1,7 +1,7 @@
 // Lays out the scores for a terminal.
 import unicode
-import ./cases { Unscored }
-import ./elements { Element }
+import ./cases { Case, Unscored }
+import ./elements { Element, Value }
 import ./ledger { Ledger }
 import ./scoreboard { Breakdown, Scoreboard, Selection }
 import ./scores { Baselines, Errors, Frequency, Reliability, Scores }
@@ -48,7 +48,21 @@ fn baseline_cells(baselines: Baselines, element: Element) -> List<Text> {
   [error_and_bias(baselines.automatic, element), error_and_bias(baselines.yesterday, element)]
 }
 
+// Rain is judged by the Brier score and temperatures by absolute error, as the legend says.
+spec fn loss(edited: [Case], element: Element, rival: fn(Case) -> Value) -> Int {
+  match element {
+    :high | :low => edited.sum(case => scores.distance(rival(case), case))
+    :rain => edited.sum(case => scores.squared_miss(rival(case), case))
+  }
+}
+
 fn verdict(totals: Scores, element: Element) -> Str {
+  spec edited = scores.edited_of(totals.counted)
+  spec with_edits = loss(edited, element, case => scores.published(case))
+  spec without_edits = loss(edited, element, case => case.pair.automatic.value)
+  claim (result == "helped") == (with_edits < without_edits)
+  claim (result == "hurt") == (with_edits > without_edits)
+
   gain = penalty(totals.where_edited.automatic, element) - penalty(totals.edits, element)
   if gain > 0 { "helped" } else if gain < 0 { "hurt" } else { "tied" }
 }

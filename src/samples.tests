@@ -2,7 +2,17 @@
 import time { Date }
 import tzdata
 import zone { Zone }
+import ./cases { Case, Pair }
+import ./elements { Value }
+import ./forecasts { Prediction }
 
 pub fn at(text: Str) -> Moment { time.parse(text) else panic("not a time") }
 pub fn on(text: Str) -> Date { Date.parse(text) else panic("not a date") }
 pub fn zone_named(name: Str) -> Zone { tzdata.load(name) else panic("not a zone") }
+
+fn said(value: Value) -> Prediction { Prediction { issued: Moment.epoch(), value } }
+
+pub fn case_of(automatic: Value, edited: Value?, yesterday: Value, observed: Value) -> Case {
+  pair = Pair { automatic: said(automatic), edited: edited.map(value => said(value)) }
+  Case { pair, days_ahead: 1, yesterday, observed }
+}

@@ -1,11 +1,4 @@
-import ./forecasts { Prediction }
-
-fn said(value: Value) -> Prediction { Prediction { issued: Moment.epoch(), value } }
-
-fn case_of(automatic: Value, edited: Value?, yesterday: Value, observed: Value) -> Case {
-  pair = cases.Pair { automatic: said(automatic), edited: edited.map(value => said(value)) }
-  Case { pair, days_ahead: 1, yesterday, observed }
-}
+import ./samples { case_of }
 
 test "a case that wasn't edited stays out of the edits' comparison" {
   var scores = Scores()
