@@ -1,8 +1,11 @@
 // These tests run the real main on a simulated machine.
+import random
 import server/scenarios {
   CommandResult, check_all_or_nothing, check_concurrent, read_file_bytes, run_command,
   start_command, write_file,
 }
+import ./model { Town, World }
+import ./model_output { Focus }
 import ./samples { at }
 
 const forecast_header = "place,date,source,issued,high_c,low_c,rain_percent\n"
@@ -228,5 +231,47 @@ test "a closed pipe ends a report as it does other commands" with scenarios {
     process = start_command("report ledger")
     process.close_output()
     expect process.wait_for_exit(1m) == 141
+  })
+}
+
+fn expect_report(world: World, focus: Focus) {
+  printed = run_command(focus.command())
+  expect (printed.exit_code, printed.stderr) == (0, "")
+  expect model_output.squeezed(printed.stdout) == model_output.report(world, focus)
+}
+
+test "each summary and report matches the model, as places and rows arrive in any order" (seed: u64)
+    with scenarios {
+  scenarios.run(main, autostart: false, () => {
+    var rng = random.new(seed), towns = Town.all.map(town => town), known = World {}
+    rng.shuffle(edit towns)
+    world = model.random_world(edit rng)
+    for run, part in world.dealt(towns, runs: 4, edit rng) {
+      write_file("p.csv", model.places_file(towns.first_items(run + 1), edit rng))
+      write_file("f.csv", part.forecasts_file(edit rng))
+      write_file("o.csv", part.observations_file(edit rng))
+      later = World {
+        issues: known.issues + part.issues,
+        observations: known.observations + part.observations,
+      }
+
+      expect run_command("run ledger --observations o.csv --forecasts f.csv --places p.csv")
+        == CommandResult { stdout: model_output.summary(known, later) }
+      expect_report(later, Focus {})
+      known = later
+    }
+
+    // Loading it all again changes nothing.
+    saved = read_file_bytes("ledger")
+    write_file("f.csv", world.forecasts_file(edit rng))
+    write_file("o.csv", world.observations_file(edit rng))
+    expect run_command("run ledger --places p.csv --forecasts f.csv --observations o.csv")
+      == summary_of("0 settled, 0 revised, 0 withdrawn")
+    expect read_file_bytes("ledger") == saved
+
+    (town, day, ahead) = (towns[rng.below(3)], rng.between(2, 3), rng.below(3))
+    for focus in [Focus { town }, Focus { day }, Focus { ahead }, Focus { town, day, ahead }] {
+      expect_report(world, focus)
+    }
   })
 }

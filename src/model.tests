@@ -66,6 +66,26 @@ pub fn random_world(edit rng: random.Rng) -> World {
   world
 }
 
+// Deals the rows out at random to some runs. Run n brings `towns[n]`, so a row comes no earlier
+// than its place or its station does.
+pub fn World.dealt(self, towns: [Town], runs: Int, edit rng: random.Rng) -> List<World> {
+  var parts = List.filled(runs, World {})
+  for issue in @issues {
+    first = towns.find(issue.town) else panic("each town is added")
+    parts[rng.between(first, runs - 1)].issues.push(issue)
+  }
+
+  for seen in @observations {
+    first = towns.find_where(town => town.station == seen.station) else panic("each town is added")
+
+    // The last run has only corrections, so that there are settled cases for it to change.
+    last = if seen.version == 0 { runs - 2 } else { runs - 1 }
+    parts[rng.between(first, last)].observations.push(seen)
+  }
+
+  parts
+}
+
 fn cell(number: Int?, prefix: Str = "") -> Text {
   if number is some(n) { "{prefix}{n}" } else { "" }
 }
