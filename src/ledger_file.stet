@@ -33,3 +33,5 @@ pub fn update<E>(path: Path, change: readonly fn(edit Ledger) -> Text fails E) -
 
   summary
 }
+
+pub proof fn what_is_saved_reads_back(kept: Ledger) { claim decode(encode(kept)) == kept }

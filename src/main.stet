@@ -35,6 +35,17 @@ fn read_input(file: cli.File, add: fn(Str) fails inputs.BadInput) {
 
 // Returns a summary of what changed.
 fn add_inputs(edit kept: Ledger, options: Run, now: Moment) -> Text {
+  // A file that can't be read, or a row that the ledger refuses, is never passed over.
+  claim if succeeds {
+    io.read_text never failed
+      and inputs.add_places never failed
+      and inputs.add_forecasts never failed
+      and inputs.add_observations never failed
+      and Ledger.add_place never failed
+      and Ledger.add_forecast never failed
+      and Ledger.add_reading never failed
+  }
+
   earlier = copy kept
   var added = 0
   for file in options.places {
@@ -68,6 +79,11 @@ fn load(file: cli.File, selection: Selection) -> Ledger {
 
 // Returns what to print.
 fn carry_out(command: Command) -> Text {
+  // Only a run writes, and it does so by a single update, which is all or nothing.
+  claim never uses files except [files.read, io.update]
+  claim io.update.calls.size <= 1
+  claim if command is not :run(_, _) { io.update never called }
+
   match command {
     :run(file, options) =>
       ledger_file.update(file.path(), (edit kept) => add_inputs(edit kept, options, Clock.now()))

@@ -74,6 +74,14 @@ test "a run that's refused stores nothing" with scenarios {
       == refusal("bad.csv: line 74: rain_mm: must be from 0 to 500 millimeters")
     expect run_command("run ledger --observations weather.csv --observations nowhere.csv")
       == refusal("nowhere.csv: no such file or folder")
+    write_file("more.csv", "place,station,zone\nBergen,ENBR,Europe/Oslo\n")
+    write_file("clash.csv", "{forecast_header}Oslo,2020-01-10,edited,2020-01-09T07:00:00Z,4,,60\n")
+    expect run_command(
+      "run ledger --places more.csv --forecasts clash.csv --observations weather.csv"
+    )
+      == refusal(
+        "clash.csv: line 2: a different forecast has the same place, date, source and issue time"
+      )
     expect run_command("run ledger --weather weather.csv").exit_code == 2
     expect read_file_bytes("ledger") == saved
   })
