@@ -63,3 +63,38 @@ test "a bad observation is refused with its line" {
   expect observation_refusal("{start},2026-01-09T06:00:00Z,1,{each("-1", "999", "M")}")
     .contains("rain_mm")
 }
+
+test "a row that names nothing in the ledger, or contradicts it, is refused with its line" {
+  times = "2026-01-09T06:00:00Z,2026-01-09T06:00:00Z"
+  expect observation_refusal("ENGM,{times},1,0\nENGM,{times},{each("2,0", "1,0.001", "1,", ",0")}")
+    == "line 3: a different reading of this hour was reported at the same time"
+  expect observation_refusal("engm,{times},1,0")
+    == "line 2: no place has this station; add one with --places"
+  expect forecast_refusal("oslo,2026-01-10,edited,2026-01-09T06:00:00Z,1,,")
+    == "line 2: there's no such place; add it with --places"
+}
+
+test "each range takes its ends, and nothing beyond them or finer" {
+  reading = "ENGM,2026-02-01T00:00:00Z,2026-02-01T00:00:00Z"
+  expect observation_refusal("{reading},-95,0") == ""
+  expect observation_refusal("{reading},65,500") == ""
+  for degrees in ["-95.01", "65.01", "1.001"] {
+    expect observation_refusal("{reading},{degrees},0").starts_with("line 2: temp_c")
+  }
+
+  // Rounding 0.1999 would make a dry day wet.
+  for millimeters in ["-0.001", "500.001", "0.1999"] {
+    expect observation_refusal("{reading},1,{millimeters}").starts_with("line 2: rain_mm")
+  }
+
+  for percent in [0, 100] {
+    expect forecast_refusal("Oslo,2026-01-10,edited,2026-01-09T06:00:00Z,65,-95,{percent}") == ""
+  }
+}
+
+test "a column that's there twice is refused, since either could be meant" {
+  var kept = Ledger()
+  expect add_places(edit kept, "place,station,zone,{each("zone", " zone")}\n") fails BadInput {
+    message: "line 1: two columns have the same name",
+  }
+}
