@@ -10,8 +10,14 @@ pub type ForecastDate = Date where it.year <= 9998, "must be before the year 999
 
 const micros_per_hour = 3_600_000_000
 
+spec fn start_in_micros(hour: Int) -> Int { hour * 60 * 60 * 1_000_000 }
+
 // Returns none unless `end` is on a whole hour of UTC.
 pub fn hour_ending(end: Moment) -> Hour? {
+  claim every hour: Hour {
+    (result == hour) == (start_in_micros(hour + 1) == end.micros())
+  }
+
   if end.micros() % micros_per_hour == 0 { end.micros() / micros_per_hour - 1 } else { none }
 }
 
@@ -22,10 +28,23 @@ pub fn date_of(hour: Hour, local: Zone) -> Date { local.to_local(end_of(hour) - 
 // Returns the hours that begin on this local date. That's usually 24, but not when the clocks
 // change, and a date that the zone skipped has none.
 pub fn hours_of(date: Date, local: Zone) -> List<Hour> {
+  // It has each hour that begins from this day's start until the next day's, once.
+  claim every hour: Hour {
+    date.plus_days(1) is some(tomorrow)
+      and result.has(hour)
+        == (local.start_of_day(date).micros()
+          <= start_in_micros(hour)
+          < local.start_of_day(tomorrow).micros())
+  }
+
+  claim every at in 1..result.size { result[at] == result[at - 1] + 1 }
+
   next = date.plus_days(1) else panic("the calendar's last day is never forecast or observed")
   first = first_hour_from(local.start_of_day(date))
   end = first_hour_from(local.start_of_day(next))
-  List.filled_by(end - first, offset => first + offset)
+  hours = List.filled_by(end - first, offset => first + offset)
+  prove every hour in first..end { hours.has(hour) } by { prove hours[hour - first] == hour }
+  hours
 }
 
 fn first_hour_from(start: Moment) -> Hour { start.micros().ceil_div(micros_per_hour) }
