@@ -42,4 +42,7 @@
 - `--amend-places` rescores a place's whole history. If a station is replaced from some date on, add
   a new place.
 - `--ahead` narrows the scores, but not the counts of predictions that aren't scored.
+- Means and percentages are rounded to the nearest, and a half away from 0.
+- Times are kept to the microsecond, and anything finer is dropped.
+- A station keeps its readings when no place uses it any more.
 - Time zones come from the copy of the tz database that's built into the program.

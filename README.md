@@ -57,24 +57,41 @@ NOTES.md has the choices that were made where the spec is silent.
 
 ## What's proved and what's tested
 
-Proved, for all inputs:
-- When a day is settled, no prediction issued after it began is scored, and none is in two cases.
-- A high, a low or rain is only observed for a day if each of the day's hours has that reading, so a
-  gap is never dry weather. No case is made without its day's observed value. Finding a day's hours,
-  and which day is yesterday, is only tested.
-- Rivals that are scored together have the same number of cases. That they're the same cases is
-  only tested.
-- Adding a forecast to its source and day never loses another, and adding it again changes nothing.
-- Of a station's readings for an hour, the one reported last is kept, and other hours are left alone.
+Proved, for all inputs, from a row that has been read to the totals behind the report:
+- **Storing.** A forecast is filed once, under its own place, date and source, and is only refused if
+  its place is unknown or it contradicts a stored one. Of a station's readings for an hour, the one
+  reported last stands. Neither disturbs another forecast or reading, and nor does adding or amending
+  a place.
+- **Weather.** A day has the hours that begin between its start and the next day's. It only has a
+  high, a low or rain if each hour has that reading, so a gap is never dry weather. The high and the
+  low are the extremes of its hours, and it's wet exactly when they total 0.2 mm or more.
+- **Settling.** A place is settled in its own zone, by its own station. No prediction issued after
+  its day began is scored. Every other automatic prediction is, once its day and its yesterday have
+  been found complete, with the last timely edit made while it stood and the right days ahead.
+- **Shared cases.** Rivals that are scored together have their errors, biases, wins and losses totaled
+  over the very same cases. *Helped* and *hurt* follow absolute error for temperatures, and the Brier
+  score for rain.
+- **Counting once.** Each case that the report's options select is counted once for its place and once
+  for all places, under its own days ahead, and a chance of rain is counted for whoever stated it. In
+  a full report, every stored prediction is in one case or under one true reason for not being scored.
+- **Saving.** Only `run` writes files, by one update, and it never carries on past a file that it
+  couldn't read or a row that the ledger refused. A ledger's bytes read back as the same ledger.
+
+The proofs are about calls that return, so they don't rule out a panic. They take the time zones'
+rules, and the claims of Stet's libraries, as given.
 
 Only tested:
-- That every case that should be scored is, with the right edit, and the totals. They're compared
-  with a separate model, on shuffled and repeated rows with gaps, corrections and a clock change.
-- Reading CSV, passing each row to its place or station, the run's summary and what's printed.
-- That a run saves all or nothing through kills, power cuts and disk faults, and that two runs at
-  once take turns.
+- Turning CSV into rows, and the command line into options.
+- What's printed: putting each total in its row and column, rounding, the run's summary and `days`.
+  Whole reports and summaries are compared with a separate model, over several runs of shuffled and
+  repeated rows, with gaps, corrections, three zones, a shared station and a clock change.
+- That every complete day is found. That needs a zone's dates to agree with the starts of its days,
+  which is tested for each zone through 2026.
+- That the update saves all or nothing through refusals, kills, power cuts and disk faults, and that
+  two runs at once take turns.
 
-Ranges and the ledger's checksum are checked at run time.
+Checked at run time: the ranges of numbers, a reading's times, the ledger's checksum, the order of
+its stored forecasts, and that each place has a known zone and a station.
 
 Each command reads the whole ledger. A year for 100 places (500,000 forecasts and 876,000 readings)
 makes a file of 28 MB, and a run then takes about a second and 230 MB of memory.
