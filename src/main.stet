@@ -83,6 +83,7 @@ fn carry_out(command: Command) -> Text {
   claim never uses files except [files.read, io.update]
   claim io.update.calls.size <= 1
   claim if command is not :run(_, _) { io.update never called }
+  claim if succeeds { add_inputs never failed }
 
   match command {
     :run(file, options) =>
@@ -97,6 +98,9 @@ fn carry_out(command: Command) -> Text {
 }
 
 fn main() -> u8 {
+  claim never uses files except [carry_out]
+  claim carry_out.calls.size <= 1
+
   command = cli.read<Command>("hindsight") catch e { return cli.report(e) }
   output = carry_out(command) catch e {
     message: Text = match e {
