@@ -234,6 +234,24 @@ test "amending a place's zone rescores its history" with scenarios {
   })
 }
 
+const contradiction = "an earlier row of this run gives this place another station or zone"
+
+test "two towns of one name aren't merged, and amending isn't offered as the cure" with scenarios {
+  with_ledger(() => {
+    saved = read_file_bytes("ledger")
+    write_file(
+      "towns.csv",
+      "place,station,zone\nPortland,KPDX,America/Los_Angeles\nPortland,KPWM,America/New_York\n",
+    )
+    for flag in [" --amend-places", ""] {
+      expect run_command("run ledger --places towns.csv{flag}")
+        == refusal("towns.csv: line 3: {contradiction}")
+    }
+
+    expect read_file_bytes("ledger") == saved
+  })
+}
+
 test "a closed pipe ends a report as it does other commands" with scenarios {
   with_ledger(() => {
     process = start_command("report ledger")
