@@ -1,9 +1,11 @@
 // These tests run the real main on a simulated machine.
+import bytes
 import random
 import server/scenarios {
   CommandResult, check_all_or_nothing, check_concurrent, read_file_bytes, run_command,
   start_command, write_file,
 }
+import ./ledger { Name, Site }
 import ./model { Town, World }
 import ./model_output { Focus }
 import ./samples { at }
@@ -249,6 +251,55 @@ test "two towns of one name aren't merged, and amending isn't offered as the cur
     }
 
     expect read_file_bytes("ledger") == saved
+  })
+}
+
+data Listing { is_oslo: Bool, is_moved: Bool, is_in_utc: Bool, is_in_second_file: Bool }
+
+fn Listing.name(self) -> Name {
+  if @is_oslo { "Oslo" } else { "Bergen" }
+}
+
+fn Listing.site(self) -> Site {
+  Site {
+    station: if @is_moved { "ENFB" } else { "ENGM" },
+    zone_name: if @is_in_utc { "UTC" } else { "Europe/Oslo" },
+  }
+}
+
+fn places_file(listings: [Listing]) -> Text {
+  rows = listings.map(row => "{row.name()},{row.site().station},{row.site().zone_name}\n")
+  "place,station,zone\n{rows.join("")}"
+}
+
+fn saved_sites() -> Map<Name, Site> {
+  saved = read_file_bytes("ledger") else panic("it was saved")
+  kept = bytes.try_decode<Ledger>(saved[..saved.size - 4]) else panic("a checksum follows it")
+  Map.of_pairs(kept.places.map((name, place) => (name, place.site)))
+}
+
+type Listings = List<Listing> where it.size <= 4
+
+test "a run makes all its rows of places true, or none" (listings: Listings, may_amend: Bool)
+    with scenarios {
+  with_ledger(() => {
+    var sites = saved_sites()
+    can_be_true = listings.all(row => {
+      listings.all(other => other.name() != row.name() or other.site() == row.site())
+        and (may_amend or (sites.get(row.name()) else row.site()) == row.site())
+    })
+
+    write_file("1.csv", places_file(listings.filter(row => not row.is_in_second_file)))
+    write_file("2.csv", places_file(listings.filter(row => row.is_in_second_file)))
+    flag = if may_amend { " --amend-places" } else { "" }
+    expect run_command("run ledger --places 1.csv --places 2.csv{flag}").exit_code
+      == if can_be_true { 0 } else { 1 }
+
+    if can_be_true {
+      for row in listings { sites[row.name()] = row.site() }
+    }
+
+    expect saved_sites() == sites
   })
 }
 
