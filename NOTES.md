@@ -41,6 +41,7 @@
   that codes such as -99 and 999 aren't taken for weather. A chance is a whole percent.
 - `--amend-places` rescores a place's whole history. If a station is replaced from some date on, add
   a new place.
+- A run is refused if its own rows give one place two stations or zones, even with `--amend-places`.
 - `--ahead` narrows the scores, but not the counts of predictions that aren't scored.
 - Means and percentages are rounded to the nearest, and a half away from 0.
 - Times are kept to the microsecond, and anything finer is dropped.

@@ -74,9 +74,20 @@ fn each_row<Row: csv.Csv + Owned>(text: Str, handle: fn(Row, Int) fails BadInput
   }
 }
 
-pub fn add_places(edit kept: Ledger, text: Str, may_amend: Bool = false) {
+// `listed` has the places that this run has read so far. A run may amend what earlier runs stored,
+// but its own rows have to agree, since nothing says which of them is meant.
+pub fn add_places(
+  edit kept: Ledger,
+  edit listed: Map<Name, Site>,
+  text: Str,
+  may_amend: Bool = false,
+) {
   each_row<PlaceRow>(text, (row, line) => {
     site = Site { station: row.station, zone_name: row.zone }
+    if listed.get_or_insert(row.place, site) != site {
+      fail bad_line(line, "an earlier row of this run gives this place another station or zone")
+    }
+
     kept.add_place(row.place, site, may_amend) catch e { fail bad_line(line, e.message) }
   })
 }

@@ -1,8 +1,12 @@
 import ./samples { at }
 
 fn with_oslo() -> Ledger {
-  var kept = Ledger()
-  add_places(edit kept, "zone, place, station, note\r\nEurope/Oslo, Oslo, ENGM, airport\r\n,,,\r\n")
+  var kept = Ledger(), listed = Map<Name, Site>()
+  add_places(
+    edit kept,
+    edit listed,
+    "zone, place, station, note\r\nEurope/Oslo, Oslo, ENGM, airport\r\n,,,\r\n",
+  )
   kept
 }
 
@@ -31,8 +35,8 @@ test "a blank cell is missing, and not zero" {
 }
 
 test "a file needs its columns, even if it has no rows" {
-  var kept = Ledger()
-  expect add_places(edit kept, each("", "name,station,zone\n")) fails BadInput {
+  var kept = Ledger(), listed = Map<Name, Site>()
+  expect add_places(edit kept, edit listed, each("", "name,station,zone\n")) fails BadInput {
     message: "line 1: there's no column named place",
   }
 }
@@ -93,8 +97,10 @@ test "each range takes its ends, and nothing beyond them or finer" {
 }
 
 test "a column that's there twice is refused, since either could be meant" {
-  var kept = Ledger()
-  expect add_places(edit kept, "place,station,zone,{each("zone", " zone")}\n") fails BadInput {
-    message: "line 1: two columns have the same name",
-  }
+  var kept = Ledger(), listed = Map<Name, Site>()
+  expect add_places(
+    edit kept,
+    edit listed,
+    "place,station,zone,{each("zone", " zone")}\n",
+  ) fails BadInput { message: "line 1: two columns have the same name" }
 }

@@ -5,7 +5,7 @@ import system
 import ./changes
 import ./diary
 import ./inputs
-import ./ledger { Ledger }
+import ./ledger { Ledger, Name, Site }
 import ./ledger_file
 import ./report
 import ./scoreboard { Selection }
@@ -47,9 +47,9 @@ fn add_inputs(edit kept: Ledger, options: Run, now: Moment) -> Text {
   }
 
   earlier = copy kept
-  var added = 0
+  var listed = Map<Name, Site>(), added = 0
   for file in options.places {
-    read_input(file, text => inputs.add_places(edit kept, text, options.amend_places))
+    read_input(file, text => inputs.add_places(edit kept, edit listed, text, options.amend_places))
   }
 
   for file in options.forecasts {

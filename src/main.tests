@@ -5,7 +5,6 @@ import server/scenarios {
   CommandResult, check_all_or_nothing, check_concurrent, read_file_bytes, run_command,
   start_command, write_file,
 }
-import ./ledger { Name, Site }
 import ./model { Town, World }
 import ./model_output { Focus }
 import ./samples { at }

@@ -5,8 +5,8 @@ import ./model { Contest, Town, World }
 import ./scores { Errors, Frequency }
 
 fn loaded(world: World, edit rng: random.Rng) -> Ledger {
-  var kept = Ledger()
-  inputs.add_places(edit kept, model.places_file(Town.all, edit rng))
+  var kept = Ledger(), listed = Map<Name, ledger.Site>()
+  inputs.add_places(edit kept, edit listed, model.places_file(Town.all, edit rng))
   _ = inputs.add_forecasts(edit kept, world.forecasts_file(edit rng))
   inputs.add_observations(edit kept, world.observations_file(edit rng), model.time_at(200))
   kept
