@@ -104,3 +104,17 @@ test "a column that's there twice is refused, since either could be meant" {
     "place,station,zone,{each("zone", " zone")}\n",
   ) fails BadInput { message: "line 1: two columns have the same name" }
 }
+
+test "other columns are ignored, even if they share a name" {
+  var kept = with_oslo()
+  text = "station,hour_ending,reported,temp_c,flag,rain_mm,flag\n"
+    + "ENGM,1970-01-01T01:00:00Z,1970-01-01T01:00:00Z,3.5,ok,0.4,estimated\n"
+  add_observations(edit kept, text, at("2026-02-01T00:00:00Z"))
+  station = kept.station_of(kept.places["Oslo"])
+  expect station.temperature(0) == 3.5
+  expect station.rain(0) == 0.4
+}
+
+test "a line of spaces is skipped, as an empty one is" {
+  expect forecast_refusal("Oslo,2026-01-10,edited,2026-01-09T06:00:00Z,1,,\n  \n") == ""
+}
