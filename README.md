@@ -21,8 +21,8 @@ its output was lost.
 
 ## The files
 
-They're CSV with these headings, in any order. Other columns are ignored. Times need an offset, as
-in `2026-11-02T05:00:00Z`.
+They're CSV with these headings, in any order. Other columns and blank lines are ignored. Times need
+an offset, as in `2026-11-02T05:00:00Z`.
 
 | Option | Columns |
 |-|-|

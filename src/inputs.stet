@@ -1,6 +1,7 @@
 // Reads the three kinds of CSV file into a ledger. After a failure, the ledger has some of the
 // file's rows, and mustn't be saved.
 import csv
+import system
 import time
 import ./calendar { ForecastDate }
 import ./elements { Percent, Value }
@@ -52,26 +53,45 @@ ObservationRow is csv.Csv
 
 fn bad_line(line: Int, reason: Str) -> BadInput { BadInput { message: "line {line}: {reason}" } }
 
-fn malformed(e: csv.ParseError) -> BadInput { bad_line(e.line, "{e.kind.message()}") }
+// Each of the row's columns has to be there once. Other columns may have any names.
+fn check_headings<Row: csv.Csv>(headings: [Text], line: Int) {
+  for column in csv.column_names<Row>() {
+    count = headings.count(heading => heading.trim() == column)
+    if count == 0 { fail bad_line(line, "there's no column named {column}") }
+    if count > 1 { fail bad_line(line, "two columns have the same name") }
+  }
+}
+
+fn decode<Row: csv.Csv + Owned>(reader: csv.LineReader) -> Row {
+  reader.decode<Row>(csv.RecordOptions { trim_cells: true }) catch e {
+    hint = if e.hint.is_empty() { "" } else { " ({e.hint})" }
+    fail bad_line(e.line, "{e.column.trim()}: {e.message}{hint}")
+  }
+}
 
 fn each_row<Row: csv.Csv + Owned>(text: Str, handle: fn(Row, Int) fails BadInput) {
-  var reader = csv.named_reader(text, ',') catch e { fail malformed(e) }
-  reader.rename_columns(name => name.trim()) catch e { fail malformed(e) }
-  for column in csv.column_names<Row>() {
-    if not reader.names.has(column) { fail bad_line(1, "there's no column named {column}") }
-  }
+  var reader = csv.named_line_reader_with(csv.Options {
+    header_rules: csv.HeaderRules { duplicate_names: :first },
+    max_row_bytes: system.no_limit,
+  })
 
-  loop {
-    has_row = reader.next() catch e { fail malformed(e) }
-    if not has_row { return }
-    if reader.row.all(cell => cell.is_blank()) { continue }
-    row = reader.decode<Row>(csv.RecordOptions { trim_cells: true }) catch e {
-      hint = if e.hint.is_empty() { "" } else { " ({e.hint})" }
-      fail bad_line(e.line, "{e.column}: {e.message}{hint}")
+  for line in text.trim_prefix("\u{feff}").split_inclusive('\n') {
+    had_headings = not reader.names.is_empty()
+
+    // The reader counts an empty line and skips it, but would take spaces for a row.
+    match reader.add_line(if line.is_blank() and not reader.is_mid_row() { "" } else { line }) {
+      :row => if not reader.row.all(cell => cell.is_blank()) {
+        handle(decode<Row>(reader), reader.line)
+      }
+      :need_input => if not had_headings and not reader.names.is_empty() {
+        check_headings<Row>(reader.names, reader.line)
+      }
+      :invalid(kind) => fail bad_line(reader.error_line(), "{kind.message()}")
     }
-
-    handle(row, reader.line)
   }
+
+  if reader.end() is :invalid(kind) { fail bad_line(reader.error_line(), "{kind.message()}") }
+  if reader.names.is_empty() { check_headings<Row>([], line: 1) }
 }
 
 // `listed` has the places that this run has read so far. A run may amend what earlier runs stored,

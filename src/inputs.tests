@@ -161,3 +161,18 @@ test "clutter changes neither the rows that are read nor the lines they're said 
   each_row<PlaceRow>(text, (row, line) => found.push(([row.place, row.station, row.zone], line)))
   expect found == [(rows[1], lines[1]), (rows[2], lines[2])]
 }
+
+test "broken CSV is refused with its line" {
+  start = "\n \nOslo,2026-01-10,edited,2026-01-09T06:00:00Z,1"
+  expect forecast_refusal("{start},,\"30\n\n") == "line 4: a quote isn't closed"
+  expect forecast_refusal("{start},,3\"0\n") == "line 4: an unquoted cell contains a quote"
+  expect forecast_refusal("{start},,30\r") == "line 4: a CR isn't followed by an LF"
+  expect forecast_refusal("{start}{each(",", ",,,", ",,,5")}\n")
+    == "line 4: a row has a different number of cells than the header"
+}
+
+test "a bad cell's column is named without its padding" {
+  expect each_row<PlaceRow>("place, station ,zone\nOslo, ,UTC\n", (_, _) => {}) fails BadInput {
+    message: "line 2: station: can't be blank",
+  }
+}
