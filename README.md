@@ -17,7 +17,7 @@ the automatic forecast, and whether either beats repeating yesterday.
 - `days` lists a place's local days, with what was observed and what's still missing.
 
 It exits with 1 if a file is refused or can't be read or saved, 2 for a wrong command line, and 3 if
-its output was lost.
+its output was lost. A run that exits with 3 has been saved.
 
 ## The files
 
