@@ -1,6 +1,11 @@
 # Notes
 
 ## Open questions about the spec
+- **Must a file end with a newline?** We don't ask for one, since some spreadsheets leave it out. So
+  a file that's cut short in its last cell isn't noticed: 70% is stored as 7%, or 0.8 mm as a dry 0.
+  The whole file is then refused as a contradiction. Asking for the newline would catch that.
+- **Can a forecast that was loaded by mistake be taken back?** No, so that nobody can drop their bad
+  forecasts. The only cure is to build a new ledger from the files.
 - **Whose yesterday is repeated?** We take the forecaster's: the local day before the one on which
   the forecast was issued. The day before the forecast day hadn't ended yet, so a rival that repeated
   it would be looking into the future.
@@ -8,14 +13,20 @@
   edit, since that's the one the forecaster could see. If it was edited several times, only the last
   edit counts, or the automatic forecast would count twice.
 - **Is a forecast issued at the very instant its day begins late?** The spec says "after", so it's
-  scored, as 0 days ahead.
+  scored, as 0 days ahead. So is one that's under a microsecond late, since finer times are dropped.
+  Rounding them up would make a stored forecast count twice when its file is loaded again.
 - **Can a forecast's issue time be trusted?** We trust it, so that archives can be loaded. A backdated
-  forecast isn't noticed.
+  forecast isn't noticed, and nor is one that's issued in the future.
+- **Do stations send codes for "missing" that look like weather?** We assume not. A rain of 99.9 or a
+  temperature of -9.99 is taken as measured.
 - **What is rain?** We take at least 0.2 mm in the local day.
 - **Is a day with a gap wet, if it rained in the other hours?** It isn't scored. Scoring such days
   only when they're wet would make rain look more common than it is.
 - **What if a zone's midnight isn't on a UTC hour, as in India?** Readings are for whole UTC hours,
   and an hour belongs to the local day in which it begins. So that day is observed from 00:30 to 00:30.
+- **What's yesterday after a date that a zone skipped, as Samoa did in 2011?** We take the skipped
+  date, which has no weather, so what was issued on the next day is never scored.
+- **May a place be named "(all)"?** We allow it, though the report's totals have the same label.
 
 ## Rules that must always hold
 1. A forecast issued after its day began is never scored.
@@ -34,9 +45,10 @@
 - A blank in a correction takes the value away, and withdraws the cases that needed it.
 - A stored forecast can't be changed: different numbers with the same place, date, source and issue
   time are refused. So is a reading that differs from the standing one and has its `reported` time.
+  Once a later correction stands, earlier readings aren't compared.
 - A reading is refused if it was reported before its hour ended, or later than this machine's clock.
 - A row for an unknown place or station is refused. Names are compared exactly, apart from the spaces
-  around them. Places may share a station.
+  around them in a file. Places may share a station.
 - Temperatures run from -95 to 65 °C with 2 decimals, and an hour's rain from 0 to 500 mm with 3, so
   that codes such as -99 and 999 aren't taken for weather. A chance is a whole percent.
 - `--amend-places` rescores a place's whole history. If a station is replaced from some date on, add

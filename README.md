@@ -33,6 +33,9 @@ an offset, as in `2026-11-02T05:00:00Z`.
 A blank number wasn't predicted, or wasn't observed. To correct an hour, send its whole row again
 with a later `reported` time. To mend a place's station or zone, add `--amend-places`.
 
+Only load a file once it's completely written. One that's cut short in its last number looks whole,
+and a stored forecast can't be changed.
+
 ## The report
 
     == High temperature: mean absolute error (and bias), in °C
