@@ -60,7 +60,7 @@ NOTES.md has the choices that were made where the spec is silent.
 
 ## What's proved and what's tested
 
-Proved, for all inputs, from a row that has been read to the totals behind the report:
+Proved, for all inputs, from what's handed to the ledger to the totals behind the report:
 - **Storing.** A forecast is filed once, under its own place, date and source, and is only refused if
   its place is unknown or it contradicts a stored one. Of a station's readings for an hour, the one
   reported last stands. Neither disturbs another forecast or reading, and nor does adding or amending
@@ -69,8 +69,9 @@ Proved, for all inputs, from a row that has been read to the totals behind the r
   high, a low or rain if each hour has that reading, so a gap is never dry weather. The high and the
   low are the extremes of its hours, and it's wet exactly when they total 0.2 mm or more.
 - **Settling.** A place is settled in its own zone, by its own station. No prediction issued after
-  its day began is scored. Every other automatic prediction is, once its day and its yesterday have
-  been found complete, with the last timely edit made while it stood and the right days ahead.
+  its day began is scored, to the microsecond. Every other automatic prediction is scored once its
+  day and its yesterday have been found complete, with the last timely edit made while it stood and
+  the right days ahead.
 - **Shared cases.** Rivals that are scored together have their errors, biases, wins and losses totaled
   over the very same cases. *Helped* and *hurt* follow absolute error for temperatures, and the Brier
   score for rain.
@@ -84,14 +85,15 @@ The proofs are about calls that return, so they don't rule out a panic. They tak
 rules, and the claims of Stet's libraries, as given.
 
 Only tested:
-- Turning CSV into rows, and the command line into options.
+- Reading the command line and the CSV, and handing each row's values to the ledger. That includes
+  that a blank isn't 0, that a run's rows of places agree, and that amending needs `--amend-places`.
 - What's printed: putting each total in its row and column, rounding, the run's summary and `days`.
   Whole reports and summaries are compared with a separate model, over several runs of shuffled and
   repeated rows, with gaps, corrections, three zones, a shared station and a clock change.
 - That every complete day is found. That needs a zone's dates to agree with the starts of its days,
   which is tested for each zone through 2026.
-- That the update saves all or nothing through refusals, kills, power cuts and disk faults, and that
-  two runs at once take turns.
+- That a run starts from the saved ledger, leaves a damaged one alone, and saves all or nothing
+  through refusals, kills, power cuts and disk faults. Also that two runs at once take turns.
 
 Checked at run time: the ranges of numbers, a reading's times, the ledger's checksum, the order of
 its stored forecasts, and that each place has a known zone and a station.
