@@ -302,6 +302,103 @@ test "a run makes all its rows of places true, or none" (listings: Listings, may
   })
 }
 
+fn cut_short(file: Str, line: Int) -> CommandResult {
+  refusal(
+    "{file}: line {line}: the file may have been cut short; if it's whole, add a line break at its end"
+  )
+}
+
+const bergen = "place,station,zone\nBergen,FLO,UTC\n"
+const bergen_forecast = "Bergen,2024-06-03,automatic,2024-06-02T06:00:00Z,15,8,70"
+
+// 1 and 3 June 2024 in Bergen, with no line break after the last hour's rain of 0.8 mm.
+fn bergen_readings(line_break: Str) -> Text {
+  var lines: List<Text> = [observation_header.trim()]
+  for (date, low) in [("2024-06-01", 9), ("2024-06-03", 10)] {
+    for hour in 1..=24 {
+      end = at("{date}T00:00:00Z") + 1h * hour
+      lines.push("FLO,{end},{end},{if hour == 14 { low + 4 } else { low }},0")
+    }
+  }
+
+  lines.join(line_break) + ".8"
+}
+
+test "a forecast that was cut short isn't stored, so the whole one loads" with scenarios {
+  scenarios.run(main, autostart: false, () => {
+    write_file("places.csv", bergen)
+    write_file("cut.csv", forecast_header + bergen_forecast.trim_suffix(each("0", "70")))
+    expect run_command("run ledger --places places.csv --forecasts cut.csv")
+      == cut_short("cut.csv", line: 2)
+    expect read_file_bytes("ledger") is none
+
+    write_file("whole.csv", "{forecast_header}{bergen_forecast}\n")
+    expect run_command("run ledger --places places.csv --forecasts whole.csv") == CommandResult {
+      stdout: "Stored 1 new forecast. Cases: 0 settled, 0 revised, 0 withdrawn.\n",
+    }
+  })
+}
+
+test "readings that were cut short don't make a wet day dry" with scenarios {
+  scenarios.run(main, autostart: false, () => {
+    write_file("places.csv", bergen)
+    write_file("whole.csv", "{forecast_header}{bergen_forecast}\n")
+    expect run_command("run ledger --places places.csv --forecasts whole.csv").exit_code == 0
+    for lost in [".8", "T00:00:00Z,10,0.8"] {
+      write_file("cut.csv", bergen_readings("\n").trim_suffix(lost))
+      expect run_command("run ledger --observations cut.csv") == cut_short("cut.csv", line: 49)
+    }
+
+    write_file("readings.csv", bergen_readings("\r\n") + "\r\n  ")
+    expect run_command("run ledger --observations readings.csv")
+      == summary_of("3 settled, 0 revised, 0 withdrawn")
+    expect run_command("report ledger").stdout == """
+      == High temperature: mean absolute error (and bias), in °C
+
+      Forecasts that were left alone
+      place   ahead  cases     automatic     yesterday
+      Bergen      1      1  1.00 (+1.00)  1.00 (-1.00)
+
+      == Low temperature: mean absolute error (and bias), in °C
+
+      Forecasts that were left alone
+      place   ahead  cases     automatic     yesterday
+      Bergen      1      1  2.00 (-2.00)  1.00 (-1.00)
+
+      == Rain: Brier score (and bias, in percentage points)
+
+      Forecasts that were left alone
+      place   ahead  cases      automatic       yesterday
+      Bergen      1      1  0.090 (-30.0)  1.000 (-100.0)
+
+      How often each stated chance came true
+      chance  edited  automatic (same cases)  automatic (left alone)
+      70%          -                       -              1/1 100.0%
+
+      """
+  })
+}
+
+test "places are cut short without a whole line break, even after their headings" with scenarios {
+  scenarios.run(main, autostart: false, () => {
+    (text, line) = each(("place,station,zone", 1), (bergen.trim(), 2))
+    write_file("places.csv", text + each("", " ", "\r"))
+    expect run_command("run ledger --places places.csv") == cut_short("places.csv", line)
+    expect read_file_bytes("ledger") is none
+  })
+}
+
+test "a cut inside a letter is told from a file in another encoding" with scenarios {
+  scenarios.run(main, autostart: false, () => {
+    write_file("cut.csv", concat([bergen, "Å".bytes[..1]]))
+    expect run_command("run ledger --places cut.csv") == cut_short("cut.csv", line: 3)
+
+    latin_1: List<u8> = [0xc5]
+    write_file("latin.csv", concat([bergen, latin_1, "lesund,ENAL,UTC\n"]))
+    expect run_command("run ledger --places latin.csv") == refusal("latin.csv: it isn't UTF-8 text")
+  })
+}
+
 test "a closed pipe ends a report as it does other commands" with scenarios {
   with_ledger(() => {
     process = start_command("report ledger")
