@@ -5,6 +5,7 @@ import server/scenarios {
   CommandResult, check_all_or_nothing, check_concurrent, read_file_bytes, run_command,
   start_command, write_file,
 }
+import ./clutter { cluttered }
 import ./model { Town, World }
 import ./model_output { Focus }
 import ./samples { at }
@@ -396,6 +397,57 @@ test "a cut inside a letter is told from a file in another encoding" with scenar
     latin_1: List<u8> = [0xc5]
     write_file("latin.csv", concat([bergen, latin_1, "lesund,ENAL,UTC\n"]))
     expect run_command("run ledger --places latin.csv") == refusal("latin.csv: it isn't UTF-8 text")
+  })
+}
+
+type FileKind = places | forecasts | observations
+
+// The headings and rows of a good file. Most of its cells would still be valid with their ends cut
+// off, and some have letters of two bytes.
+table good_lines(kind: FileKind) -> Text {
+  :places       => "place,station,zone\nÅlesund,ENAL,Etc/GMT-10\nTromsø,ENTC,Etc/GMT-11"
+  :forecasts    => forecast_header
+    + "Oslo,2020-01-11,automatic,2020-01-09T06:00:00Z,15,-8.5,70\n"
+    + "Oslo,2020-01-11,edited,2020-01-09T07:00:00Z,1.25,,100"
+  :observations => observation_header
+    + "ENGM,2020-01-10T12:00:00Z,2020-01-10T12:00:00Z,12.5,0.8\n"
+    + "ENGM,2020-01-10T12:00:00Z,2020-01-12T00:00:00Z,-10,10"
+}
+
+test "wherever a file is cut, only whole rows are stored, and the whole file then adds the rest" (
+  kind: FileKind,
+  seed: u64,
+) with scenarios {
+  with_ledger(() => {
+    var rng = random.new(seed)
+    lines = good_lines(kind).lines()
+    (whole, _) = cluttered(lines.map(line => line.split(',').map(cell => "{cell}")), edit rng)
+    load = "run ledger --{kind.name} file.csv"
+
+    // The ledgers that have none of the rows, the first of them, and so on.
+    ledgers = List.filled_by(lines.size, last => {
+      write_file("file.csv", lines[..last + 1].join("\n") + "\n")
+      expect run_command(load).exit_code == 0
+      read_file_bytes("ledger") else panic("it was saved")
+    })
+
+    for size in 0..=whole.size {
+      write_file("ledger", ledgers[0])
+      write_file("file.csv", whole.bytes[..size])
+      printed = run_command(load)
+      stored = read_file_bytes("ledger") else panic("it was saved")
+      if printed.exit_code != 0 {
+        expect (printed.exit_code, printed.stdout) == (1, "")
+        expect stored == ledgers[0]
+        expect size < whole.size
+        continue
+      }
+
+      expect ledgers.has(stored)
+      write_file("file.csv", whole)
+      expect run_command(load).exit_code == 0
+      expect read_file_bytes("ledger") == ledgers.last()
+    }
   })
 }
 
