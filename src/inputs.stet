@@ -9,7 +9,7 @@ import ./forecasts { Forecast, Source }
 import ./ledger { Ledger, Name, Site }
 import ./stations { HourlyRain, Reading }
 
-// The message begins with the line at fault.
+// The message begins with the line at fault, unless the whole file is.
 pub data BadInput { message: Text }
 
 // A time that states its offset. A plain Moment would read a local time as UTC, which could make a
@@ -53,6 +53,20 @@ ObservationRow is csv.Csv
 
 fn bad_line(line: Int, reason: Str) -> BadInput { BadInput { message: "line {line}: {reason}" } }
 
+// Returns a file's text up to its last line break. Only white space may follow that, since nothing
+// else shows that a line is whole: 70 that's cut to 7 is still a number. This works on bytes
+// because a cut can fall inside a letter.
+fn whole_lines(contents: [u8]) -> Str {
+  end = if contents.find_last('\n') is some(at) { at + 1 } else { 0 }
+  text = contents[..end].utf8() else fail BadInput { message: "it isn't UTF-8 text" }
+  if contents[end..].utf8() is some(rest) and rest.is_blank() { return text }
+
+  fail bad_line(
+    text.count("\n") + 1,
+    "the file may have been cut short; if it's whole, add a line break at its end",
+  )
+}
+
 // Each of the row's columns has to be there once. Other columns may have any names.
 fn check_headings<Row: csv.Csv>(headings: [Text], line: Int) {
   for column in csv.column_names<Row>() {
@@ -69,13 +83,13 @@ fn decode<Row: csv.Csv + Owned>(reader: csv.LineReader) -> Row {
   }
 }
 
-fn each_row<Row: csv.Csv + Owned>(text: Str, handle: fn(Row, Int) fails BadInput) {
+fn each_row<Row: csv.Csv + Owned>(contents: [u8], handle: fn(Row, Int) fails BadInput) {
   var reader = csv.named_line_reader_with(csv.Options {
     header_rules: csv.HeaderRules { duplicate_names: :first },
     max_row_bytes: system.no_limit,
   })
 
-  for line in text.trim_prefix("\u{feff}").split_inclusive('\n') {
+  for line in whole_lines(contents).trim_prefix("\u{feff}").split_inclusive('\n') {
     had_headings = not reader.names.is_empty()
 
     // The reader counts an empty line and skips it, but would take spaces for a row.
@@ -99,10 +113,10 @@ fn each_row<Row: csv.Csv + Owned>(text: Str, handle: fn(Row, Int) fails BadInput
 pub fn add_places(
   edit kept: Ledger,
   edit listed: Map<Name, Site>,
-  text: Str,
+  contents: [u8],
   may_amend: Bool = false,
 ) {
-  each_row<PlaceRow>(text, (row, line) => {
+  each_row<PlaceRow>(contents, (row, line) => {
     site = Site { station: row.station, zone_name: row.zone }
     if listed.get_or_insert(row.place, site) != site {
       fail bad_line(line, "an earlier row of this run gives this place another station or zone")
@@ -113,9 +127,9 @@ pub fn add_places(
 }
 
 // Returns how many of the forecasts were new.
-pub fn add_forecasts(edit kept: Ledger, text: Str) -> Int {
+pub fn add_forecasts(edit kept: Ledger, contents: [u8]) -> Int {
   var added = 0
-  each_row<ForecastRow>(text, (row, line) => {
+  each_row<ForecastRow>(contents, (row, line) => {
     forecast = Forecast {
       issued: row.issued.moment,
       high: row.high_c,
@@ -133,8 +147,8 @@ pub fn add_forecasts(edit kept: Ledger, text: Str) -> Int {
   added
 }
 
-pub fn add_observations(edit kept: Ledger, text: Str, now: Moment) {
-  each_row<ObservationRow>(text, (row, line) => {
+pub fn add_observations(edit kept: Ledger, contents: [u8], now: Moment) {
+  each_row<ObservationRow>(contents, (row, line) => {
     (ended, reported) = (row.hour_ending.moment, row.reported.moment)
     hour = calendar.hour_ending(ended)
       else fail bad_line(line, "hour_ending must be on a whole hour of UTC")

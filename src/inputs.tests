@@ -12,24 +12,24 @@ fn with_oslo() -> Ledger {
   kept
 }
 
-// Each of these returns why the rows were refused, or "" if they weren't.
+// Each of these ends the last row, and returns why the rows were refused, or "" if they weren't.
 fn forecast_refusal(rows: Str) -> Text {
   var kept = with_oslo()
-  text = "place,date,source,issued,high_c,low_c,rain_percent\n{rows}"
+  text = "place,date,source,issued,high_c,low_c,rain_percent\n{rows}\n"
   _ = add_forecasts(edit kept, text) catch e { return e.message }
   ""
 }
 
 fn observation_refusal(rows: Str) -> Text {
   var kept = with_oslo()
-  text = "station,hour_ending,reported,temp_c,rain_mm\n{rows}"
+  text = "station,hour_ending,reported,temp_c,rain_mm\n{rows}\n"
   add_observations(edit kept, text, at("2026-02-01T00:00:00Z")) catch e { return e.message }
   ""
 }
 
 test "a blank cell is missing, and not zero" {
   var kept = with_oslo()
-  text = "station,hour_ending,reported,temp_c,rain_mm\nENGM,1970-01-01T01:00:00Z,1970-01-01T01:00:00Z,3.5, "
+  text = "station,hour_ending,reported,temp_c,rain_mm\nENGM,1970-01-01T01:00:00Z,1970-01-01T01:00:00Z,3.5, \n"
   add_observations(edit kept, text, at("2026-02-01T00:00:00Z"))
   station = kept.station_of(kept.places["Oslo"])
   expect station.temperature(0) == 3.5
@@ -139,7 +139,7 @@ test "broken CSV is refused with its line" {
   start = "\n \nOslo,2026-01-10,edited,2026-01-09T06:00:00Z,1"
   expect forecast_refusal("{start},,\"30\n\n") == "line 4: a quote isn't closed"
   expect forecast_refusal("{start},,3\"0\n") == "line 4: an unquoted cell contains a quote"
-  expect forecast_refusal("{start},,30\r") == "line 4: a CR isn't followed by an LF"
+  expect forecast_refusal("{start},,30\r\r") == "line 4: a CR isn't followed by an LF"
   expect forecast_refusal("{start}{each(",", ",,,", ",,,5")}\n")
     == "line 4: a row has a different number of cells than the header"
 }

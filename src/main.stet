@@ -28,16 +28,16 @@ data Run {
 // Why a command couldn't be carried out.
 data Stopped { message: Text }
 
-fn read_input(file: cli.File, add: fn(Str) fails inputs.BadInput) {
-  text = io.read_text(file.path())
-  add(text) catch e { fail Stopped { message: "{file.text()}: {e.message}" } }
+fn read_input(file: cli.File, add: fn([u8]) fails inputs.BadInput) {
+  contents = io.read(file.path())
+  add(contents) catch e { fail Stopped { message: "{file.text()}: {e.message}" } }
 }
 
 // Returns a summary of what changed.
 fn add_inputs(edit kept: Ledger, options: Run, now: Moment) -> Text {
   // A file that can't be read, or a row that the ledger refuses, is never passed over.
   claim if succeeds {
-    io.read_text never failed
+    io.read never failed
       and inputs.add_places never failed
       and inputs.add_forecasts never failed
       and inputs.add_observations never failed
@@ -49,15 +49,18 @@ fn add_inputs(edit kept: Ledger, options: Run, now: Moment) -> Text {
   earlier = copy kept
   var listed = Map<Name, Site>(), added = 0
   for file in options.places {
-    read_input(file, text => inputs.add_places(edit kept, edit listed, text, options.amend_places))
+    read_input(
+      file,
+      contents => inputs.add_places(edit kept, edit listed, contents, options.amend_places),
+    )
   }
 
   for file in options.forecasts {
-    read_input(file, text => { added += inputs.add_forecasts(edit kept, text) })
+    read_input(file, contents => { added += inputs.add_forecasts(edit kept, contents) })
   }
 
   for file in options.observations {
-    read_input(file, text => inputs.add_observations(edit kept, text, now))
+    read_input(file, contents => inputs.add_observations(edit kept, contents, now))
   }
 
   changed = changes.between(earlier, kept)

@@ -185,8 +185,8 @@ test "the days show what's missing" with scenarios {
 
 test "times at the ends of the calendar don't stop any command" with scenarios {
   with_ledger(() => {
-    write_file("p.csv", "place,station,zone\nFar,FAR,{each("UTC", "Etc/GMT+12", "Etc/GMT-14")}")
-    write_file("o.csv", "{observation_header}FAR,0000-01-01T00:00:00Z,0000-01-01T00:00:00Z,1,0")
+    write_file("p.csv", "place,station,zone\nFar,FAR,{each("UTC", "Etc/GMT+12", "Etc/GMT-14")}\n")
+    write_file("o.csv", "{observation_header}FAR,0000-01-01T00:00:00Z,0000-01-01T00:00:00Z,1,0\n")
     var forecasts: Text = forecast_header
     for date in ["0000-01-01", "9998-12-31"] {
       for issued in ["0000-01-01T00:00:00Z", "9999-12-31T23:59:59Z"] {
@@ -400,6 +400,19 @@ test "a cut inside a letter is told from a file in another encoding" with scenar
   })
 }
 
+test "a cut between two rows isn't noticed, and the whole file adds the rest" with scenarios {
+  with_ledger(() => {
+    var text: Text = forecast_header
+    for date in ["2020-01-11", "2020-01-12"] {
+      text.add("Oslo,{date},automatic,2020-01-09T06:00:00Z,5,0,30\n")
+      write_file("growing.csv", text)
+      expect run_command("run ledger --forecasts growing.csv") == CommandResult {
+        stdout: "Stored 1 new forecast. Cases: 0 settled, 0 revised, 0 withdrawn.\n",
+      }
+    }
+  })
+}
+
 type FileKind = places | forecasts | observations
 
 // The headings and rows of a good file. Most of its cells would still be valid with their ends cut
@@ -435,6 +448,11 @@ test "wherever a file is cut, only whole rows are stored, and the whole file the
       write_file("ledger", ledgers[0])
       write_file("file.csv", whole.bytes[..size])
       printed = run_command(load)
+      cut_lines = whole.bytes[..size].split('\n').map(line => line.utf8_lossy())
+      if cut_lines.last() is some(last) and not last.is_blank() {
+        expect printed == cut_short("file.csv", line: cut_lines.size)
+      }
+
       stored = read_file_bytes("ledger") else panic("it was saved")
       if printed.exit_code != 0 {
         expect (printed.exit_code, printed.stdout) == (1, "")

@@ -94,7 +94,7 @@ fn cell(number: Int?, prefix: Str = "") -> Text {
 fn csv_file(header: Str, rows: List<Text>, edit rng: random.Rng) -> Text {
   var doubled = rows + rows
   rng.shuffle(edit doubled)
-  "{header}\n{doubled.join("\n")}"
+  "{header}\n{doubled.join("\n")}\n"
 }
 
 pub fn places_file(towns: [Town], edit rng: random.Rng) -> Text {
