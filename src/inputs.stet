@@ -56,7 +56,20 @@ fn bad_line(line: Int, reason: Str) -> BadInput { BadInput { message: "line {lin
 // Returns a file's text up to its last line break. Only white space may follow that, since nothing
 // else shows that a line is whole: 70 that's cut to 7 is still a number. This works on bytes
 // because a cut can fall inside a letter.
-fn whole_lines(contents: [u8]) -> Str {
+pub fn whole_lines(contents: [u8]) -> Str {
+  // No part of a line is passed on, and nothing but white space is left out.
+  claim if succeeds {
+    contents.starts_with(result)
+      and (result.is_empty() or result.ends_with("\n"))
+      and contents[result.size..].utf8() is some(left_out)
+      and left_out.is_blank()
+  }
+
+  // Text that ends with a line break is passed on in full.
+  claim if contents.utf8() is not none and contents.ends_with("\n") {
+    succeeds and result.bytes == contents
+  }
+
   end = if contents.find_last('\n') is some(at) { at + 1 } else { 0 }
   text = contents[..end].utf8() else fail BadInput { message: "it isn't UTF-8 text" }
   if contents[end..].utf8() is some(rest) and rest.is_blank() { return text }

@@ -35,9 +35,11 @@ fn read_input(file: cli.File, add: fn([u8]) fails inputs.BadInput) {
 
 // Returns a summary of what changed.
 fn add_inputs(edit kept: Ledger, options: Run, now: Moment) -> Text {
-  // A file that can't be read, or a row that the ledger refuses, is never passed over.
+  // A file that can't be read or was cut short, or a row that the ledger refuses, is never passed
+  // over.
   claim if succeeds {
     io.read never failed
+      and inputs.whole_lines never failed
       and inputs.add_places never failed
       and inputs.add_forecasts never failed
       and inputs.add_observations never failed
