@@ -1,9 +1,6 @@
 # Notes
 
 ## Open questions about the spec
-- **Must a file end with a newline?** We don't ask for one, since some spreadsheets leave it out. So
-  a file that's cut short in its last cell isn't noticed: 70% is stored as 7%, or 0.8 mm as a dry 0.
-  The whole file is then refused as a contradiction. Asking for the newline would catch that.
 - **Can a forecast that was loaded by mistake be taken back?** No, so that nobody can drop their bad
   forecasts. The only cure is to build a new ledger from the files.
 - **Whose yesterday is repeated?** We take the forecaster's: the local day before the one on which
@@ -35,6 +32,8 @@
 4. Each prediction counts once, however often it's loaded or its observations are corrected.
 5. A station's latest word stands, in whatever order the files arrive.
 6. A run stores everything that it was given, or nothing.
+7. Wherever a good file is cut, loading it either is refused or stores only whole rows of that file.
+8. Loading the whole file after that gives the same report as if the cut one had never been offered.
 
 ## Other rules
 - Days ahead are counted in local dates. An edited case takes them, and its yesterday, from the edit.
@@ -47,6 +46,8 @@
   time are refused. So is a reading that differs from the standing one and has its `reported` time.
   Once a later correction stands, earlier readings aren't compared.
 - A reading is refused if it was reported before its hour ended, or later than this machine's clock.
+- A cut file is refused as "cut short" before any of its rows is looked at, even if the cut is inside
+  a letter. But if an earlier line isn't UTF-8, the refusal says that instead.
 - A row for an unknown place or station is refused. Names are compared exactly, apart from the spaces
   around them in a file. Places may share a station.
 - Temperatures run from -95 to 65 °C with 2 decimals, and an hour's rain from 0 to 500 mm with 3, so

@@ -33,8 +33,10 @@ an offset, as in `2026-11-02T05:00:00Z`.
 A blank number wasn't predicted, or wasn't observed. To correct an hour, send its whole row again
 with a later `reported` time. To mend a place's station or zone, add `--amend-places`.
 
-Only load a file once it's completely written. One that's cut short in its last number looks whole,
-and a stored forecast can't be changed.
+A file's last line has to end with a line break, LF or CRLF, unless it's only white space. Otherwise
+the run is refused, since the file may have been cut short, and 70 that's cut to 7 looks whole. If the
+file is whole, add a line break. A cut exactly between two rows isn't noticed, and loading the whole
+file then adds the rest.
 
 ## The report
 
@@ -81,12 +83,18 @@ Proved, for all inputs, from what's handed to the ledger to the totals behind th
 - **Saving.** Only `run` writes files, by one update, and it never carries on past a file that it
   couldn't read or a row that the ledger refused. A ledger's bytes read back as the same ledger.
 
+Also proved: the step that looks for a cut passes on a file's text only up to a line break, and leaves
+out nothing but white space. It takes in full any UTF-8 text that ends with one, and a run never
+carries on past a file that it refused.
+
 The proofs are about calls that return, so they don't rule out a panic. They take the time zones'
 rules, and the claims of Stet's libraries, as given.
 
 Only tested:
 - Reading the command line and the CSV, and handing each row's values to the ledger. That includes
   that a blank isn't 0, that a run's rows of places agree, and that amending needs `--amend-places`.
+- That rows come only from that text, so a cut file is refused or stores only whole rows, and the whole
+  file then gives the same ledger. Files of all three kinds are cut at every byte.
 - What's printed: putting each total in its row and column, rounding, the run's summary and `days`.
   Whole reports and summaries are compared with a separate model, over several runs of shuffled and
   repeated rows, with gaps, corrections, three zones, a shared station and a clock change.
