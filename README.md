@@ -85,7 +85,7 @@ Proved, for all inputs, from what's handed to the ledger to the totals behind th
 
 Also proved: the step that looks for a cut passes on a file's text only up to a line break, and leaves
 out nothing but white space. It takes in full any UTF-8 text that ends with one, and a run never
-carries on past a file that it refused.
+carries on past a file that this step refused.
 
 The proofs are about calls that return, so they don't rule out a panic. They take the time zones'
 rules, and the claims of Stet's libraries, as given.
