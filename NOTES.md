@@ -12,6 +12,10 @@ None.
 6. A run stores everything that it was given, or nothing.
 7. Wherever a good file is cut, loading it either is refused or stores only whole rows of that file.
 8. Loading the whole file after that gives the same report as if the cut one had never been offered.
+9. Each edited case in the report with the same options counts once in one of the verdict's groups and
+   once in its `(all)`, and nothing else counts, even after corrections.
+10. "Better" or "worse" is never said on under six weeks, or for a gain within its margin.
+11. A stored forecaster's name never changes or goes, and naming an edit changes nothing in the report.
 
 ## Other rules
 - An edit's rival is the latest automatic forecast issued at or before it, which is the one that the
@@ -37,12 +41,20 @@ None.
   Once a later correction stands, earlier readings aren't compared.
 - A stored forecast can't be taken back, so that nobody can drop their bad ones. The only cure for one
   that was loaded by mistake is to build a new ledger from the files.
+- An edit is known by its place, date and issue time, and has at most one forecaster. That holds even
+  if it's never scored. A misspelled name can only be mended by building a new ledger.
+- A row that differs from a stored edit in both its numbers and its name is refused for its numbers.
+- A forecasts file with two `forecaster` columns is refused. A cell there that has only white space,
+  of any kind, gives no name.
+- A case whose scored edit has no name is `(unnamed)`, even if an edit that it replaced has one.
 - A reading is refused if it was reported before its hour ended, or later than this machine's clock.
 - A cut file is refused as "cut short" before any of its rows is looked at, even if the cut is inside
   a letter. But if an earlier line isn't UTF-8, the refusal says that instead.
 - A row for an unknown place or station is refused. Names are compared exactly, apart from the spaces
   around them in a file. Places may share a station.
-- A place may be named "(all)", though the report's totals have the same label.
+- Names are sorted by their Unicode code points, so "Zoe" comes before "ann", and both before "Åse".
+- A place or a forecaster may be named "(all)" or "(unnamed)". It's sorted among the other names and
+  printed as it is, so only its position tells it from the row that has that label.
 - Temperatures run from -95 to 65 °C with 2 decimals, and an hour's rain from 0 to 500 mm with 3, so
   that codes such as -99 and 999 aren't taken for weather. A chance is a whole percent.
 - A reading within those ranges is taken as measured, even a rain of 99.9 or a temperature of -9.99
@@ -51,7 +63,9 @@ None.
   a new place.
 - A run is refused if its own rows give one place two stations or zones, even with `--amend-places`.
 - `--ahead` narrows the scores, but not the counts of predictions that aren't scored.
-- Means and percentages are rounded to the nearest, and a half away from 0.
+- Means, margins and percentages are rounded to the nearest, and a half away from 0.
+- An edit that repeats the automatic value is a case with a gain of 0, and its week counts.
+- If a row's weeks all have the same total, its margin is 0, so any gain but 0 is "better" or "worse".
 - Times are kept to the microsecond, and anything finer is dropped. So a forecast that's under a
   microsecond late is scored.
 - A station keeps its readings when no place uses it any more.
