@@ -37,9 +37,12 @@ data ForecastRow {
   high_c: Value?,
   low_c: Value?,
   rain_percent: Percent?,
+  forecaster: Text?,  // As a Name, a cell of unusual white space would refuse its row.
 }
 
 ForecastRow is csv.Csv
+
+const optional_columns: [Str] = ["forecaster"]
 
 data ObservationRow {
   station: Name,
@@ -80,17 +83,22 @@ pub fn whole_lines(contents: [u8]) -> Str {
   )
 }
 
-// Each of the row's columns has to be there once. Other columns may have any names.
+// Each of the row's columns has to be there once, or at most once if it's optional. Other columns
+// may have any names.
 fn check_headings<Row: csv.Csv>(headings: [Text], line: Int) {
   for column in csv.column_names<Row>() {
     count = headings.count(heading => heading.trim() == column)
-    if count == 0 { fail bad_line(line, "there's no column named {column}") }
+    if count == 0 and not optional_columns.has(column) {
+      fail bad_line(line, "there's no column named {column}")
+    }
+
     if count > 1 { fail bad_line(line, "two columns have the same name") }
   }
 }
 
 fn decode<Row: csv.Csv + Owned>(reader: csv.LineReader) -> Row {
-  reader.decode<Row>(csv.RecordOptions { trim_cells: true }) catch e {
+  options = csv.RecordOptions { allow_missing: optional_columns, trim_cells: true }
+  reader.decode<Row>(options) catch e {
     hint = if e.hint.is_empty() { "" } else { " ({e.hint})" }
     fail bad_line(e.line, "{e.column.trim()}: {e.message}{hint}")
   }
@@ -150,7 +158,8 @@ pub fn add_forecasts(edit kept: Ledger, contents: [u8]) -> Int {
       rain_chance: row.rain_percent,
     }
 
-    is_new = kept.add_forecast(row.place, row.date, row.source, forecast) catch e {
+    forecaster = Name.of(row.forecaster else "")
+    is_new = kept.add_forecast(row.place, row.date, row.source, forecast, forecaster) catch e {
       fail bad_line(line, e.message)
     }
 

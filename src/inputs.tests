@@ -1,6 +1,6 @@
 import random
 import ./clutter { cluttered }
-import ./samples { at }
+import ./samples { at, on }
 
 fn with_oslo() -> Ledger {
   var kept = Ledger(), listed = Map<Name, Site>()
@@ -147,5 +147,45 @@ test "broken CSV is refused with its line" {
 test "a bad cell's column is named without its padding" {
   expect each_row<PlaceRow>("place, station ,zone\nOslo, ,UTC\n", (_, _) => {}) fails BadInput {
     message: "line 2: station: can't be blank",
+  }
+}
+
+const named_header = "place,date,source,issued,high_c,low_c,rain_percent,forecaster"
+const one_edit = "Oslo,2026-01-10,edited,2026-01-09T06:00:00Z,1,,30"
+
+// Loads the rows, and returns the name that `one_edit` then has.
+fn forecaster_after(rows: Str) -> Name? {
+  var kept = with_oslo()
+  _ = add_forecasts(edit kept, "{named_header}\n{rows}\n")
+  kept.places["Oslo"].forecasters.get((on("2026-01-10"), at("2026-01-09T06:00:00Z")))
+}
+
+test "a forecaster's name is trimmed, and a blank gives none" {
+  blank = each("", " \t", "\"\n\"", "\u{a0}")
+  expect forecaster_after("{one_edit},{blank}") is none
+  expect forecaster_after("{one_edit},{blank}\n{one_edit}, Ann Li \n{one_edit},Ann Li") == "Ann Li"
+  expect forecaster_after("{one_edit},Ann\n{one_edit},{blank}") == "Ann"
+}
+
+test "a name on an automatic row is ignored, even if an edit has the same issue time" {
+  automatic = one_edit.replace("edited", "automatic")
+  expect forecaster_after("{one_edit},\n{automatic},model\n{automatic},other model") is none
+  expect forecaster_after("{automatic},model\n{one_edit},Ann\n{automatic},model") == "Ann"
+}
+
+test "another name for an edit is refused with its line" {
+  expect forecaster_after(
+    "{one_edit},Ann\n{one_edit},\n{one_edit},{each("Bo", "ann")}"
+  ) fails BadInput { message: "line 4: this edit already belongs to another forecaster" }
+  expect forecaster_after("{one_edit},Ann\n{one_edit.replace("30", "40")},Bo") fails BadInput {
+    message: "line 3: a different forecast has the same place, date, source and issue time",
+  }
+}
+
+test "two forecaster columns refuse a file of forecasts, and no other kind" {
+  var kept = Ledger(), listed = Map<Name, Site>()
+  add_places(edit kept, edit listed, "place,station,zone,forecaster,forecaster\n")
+  expect add_forecasts(edit kept, "{named_header}, forecaster\n") fails BadInput {
+    message: "line 1: two columns have the same name",
   }
 }

@@ -19,7 +19,13 @@ pub fn Site.local_zone(self) -> Zone {
   tzdata.load(@zone_name) else panic("a zone is checked when its place is added")
 }
 
-pub data Place { site: Site, days: Map<ForecastDate, DayForecasts> }
+pub data Place {
+  site: Site,
+  days: Map<ForecastDate, DayForecasts>,
+  // Who made each edit that has a name, by its date and issue time. Names are kept apart from the
+  // forecasts, so that one that comes later makes no new forecast and revises no case.
+  forecasters: Map<(Date, Moment), Name> = Map(),
+}
 
 pub spec fn Place.prediction_count(self, element: Element) -> Int {
   @days.entry_list().sum(
@@ -29,6 +35,15 @@ pub spec fn Place.prediction_count(self, element: Element) -> Int {
 }
 
 pub type Ledger { pub readonly places: Map<Name, Place>, stations: Map<Name, Station> }
+  // Nobody can hand off a bad edit: a stored name never changes or goes.
+  claim every method {
+    every name: Name, date: Date, issued: Moment {
+      if (old self).forecaster(name, date, issued) is some(stored) {
+        @forecaster(name, date, issued) == stored
+      }
+    }
+  }
+
 pub Ledger is Bytes { is_saved = true }
 
 pub table Refusal      | message: Str {
@@ -37,6 +52,7 @@ pub table Refusal      | message: Str {
   unknown_place        | "there's no such place; add it with --places"
   unknown_station      | "no place has this station; add one with --places"
   conflicting_forecast | "a different forecast has the same place, date, source and issue time"
+  another_forecaster   | "this edit already belongs to another forecaster"
   conflicting_reading  | "a different reading of this hour was reported at the same time"
 }
 
@@ -53,6 +69,10 @@ spec fn Ledger.has_forecast(
     :automatic => day.automatic.forecasts.has(forecast)
     :edited => day.edited.forecasts.has(forecast)
   }
+}
+
+spec fn Ledger.forecaster(self, name: Name, date: Date, issued: Moment) -> Name? {
+  (try @places.get(name)).forecasters.get((date, issued))
 }
 
 spec fn Ledger.reading(self, station: Name, hour: Hour) -> Reading? {
@@ -94,14 +114,17 @@ pub fn Ledger.add_place(edit self, name: Name, site: Site, may_amend: Bool = fal
   if not @stations.has(site.station) { @stations[site.station] = Station() }
 }
 
-// Returns false if the forecast was here already.
+// Returns false if the forecast was here already. Only an edit takes a forecaster's name.
 pub fn Ledger.add_forecast(
   edit self,
   name: Name,
   date: ForecastDate,
   source: Source,
   forecast: Forecast,
+  forecaster: Name? = none,
 ) -> Bool {
+  spec owner = (old self).forecaster(name, date, forecast.issued)
+
   // It's filed under its own place, date and source, and no other forecast comes or goes.
   claim every n: Name, d: ForecastDate, s: Source, f: Forecast {
     @has_forecast(n, d, s, f)
@@ -112,17 +135,36 @@ pub fn Ledger.add_forecast(
   claim every other: Name { @places.get(other)?.site == (old @places).get(other)?.site }
   claim identical(@stations, old @stations)
 
-  // It's only refused if its place is unknown, or it contradicts a stored forecast.
-  claim succeeds
-    == (@places.has(name) and every stored: Forecast {
-      if (old self).has_forecast(name, date, source, stored) {
-        stored.issued != forecast.issued or stored == forecast
+  // An edit that had no name takes this one, and no other name comes or goes.
+  claim every n: Name, d: Date, issued: Moment {
+    is_this_edit = source == :edited and n == name and d == date and issued == forecast.issued
+    @forecaster(n, d, issued)
+      == if succeeds and is_this_edit and owner is none {
+        forecaster
+      } else {
+        (old self).forecaster(n, d, issued)
       }
-    })
+  }
+
+  // It's only refused if its place is unknown, or it contradicts a stored forecast or name.
+  claim succeeds
+    == (@places.has(name)
+      and every stored: Forecast {
+        if (old self).has_forecast(name, date, source, stored) {
+          stored.issued != forecast.issued or stored == forecast
+        }
+      }
+      and (source == :automatic or forecaster is none or owner is none or owner == forecaster))
 
   edit place = @places.get(name) else fail Refusal.unknown_place
   edit day = place.days.get_or_insert(date, DayForecasts())
-  day.add(source, forecast) catch _ { fail Refusal.conflicting_forecast }
+  is_new = day.add(source, forecast) catch _ { fail Refusal.conflicting_forecast }
+  if source == :edited and forecaster is some(given) {
+    stored = place.forecasters.get_or_insert((date, forecast.issued), given)
+    if stored != given { fail Refusal.another_forecaster }
+  }
+
+  is_new
 }
 
 pub fn Ledger.add_reading(edit self, name: Name, hour: Hour, reading: Reading) {

@@ -1,5 +1,6 @@
 // These tests run the real main on a simulated machine.
 import bytes
+import codec
 import random
 import server/scenarios {
   CommandResult, check_all_or_nothing, check_concurrent, read_file_bytes, run_command,
@@ -11,6 +12,7 @@ import ./model_output { Focus }
 import ./samples { at }
 
 const forecast_header = "place,date,source,issued,high_c,low_c,rain_percent\n"
+const named_header = "place,date,source,issued,high_c,low_c,rain_percent,forecaster\n"
 const observation_header = "station,hour_ending,reported,temp_c,rain_mm\n"
 
 // 8 to 10 January 2020 in Oslo, which were dry and 2 degrees throughout.
@@ -419,9 +421,9 @@ type FileKind = places | forecasts | observations
 // off, and some have letters of two bytes.
 table good_lines(kind: FileKind) -> Text {
   :places       => "place,station,zone\nÅlesund,ENAL,Etc/GMT-10\nTromsø,ENTC,Etc/GMT-11"
-  :forecasts    => forecast_header
-    + "Oslo,2020-01-11,automatic,2020-01-09T06:00:00Z,15,-8.5,70\n"
-    + "Oslo,2020-01-11,edited,2020-01-09T07:00:00Z,1.25,,100"
+  :forecasts    => named_header
+    + "Oslo,2020-01-11,automatic,2020-01-09T06:00:00Z,15,-8.5,70,\n"
+    + "Oslo,2020-01-11,edited,2020-01-09T07:00:00Z,1.25,,100,Åse"
   :observations => observation_header
     + "ENGM,2020-01-10T12:00:00Z,2020-01-10T12:00:00Z,12.5,0.8\n"
     + "ENGM,2020-01-10T12:00:00Z,2020-01-12T00:00:00Z,-10,10"
@@ -466,6 +468,60 @@ test "wherever a file is cut, only whole rows are stored, and the whole file the
       expect run_command(load).exit_code == 0
       expect read_file_bytes("ledger") == ledgers.last()
     }
+  })
+}
+
+// Writes a file that gives a name to the edit that `with_ledger` stores.
+fn write_named_edit(name: Str) {
+  write_file(
+    "{name}.csv",
+    "{named_header}Oslo,2020-01-10,edited,2020-01-09T07:00:00Z,3,,60,{name}\n",
+  )
+}
+
+fn handed_off(file: Str, line: Int) -> CommandResult {
+  refusal("{file}: line {line}: this edit already belongs to another forecaster")
+}
+
+// The forecasts of `with_ledger` and the reading in wet.csv, as they were saved before edits had
+// names.
+const ledger_before_names =
+  "822c2f9a4762444f736c6f821b24dfd962195f47823f421df481050ea104d0252084c38f46ca0019f4011e00"
+    + "182bb8ae9b05181e81050ea104d0252084c38f46cae0192c011e00bcbe8eaf9b05183c82c482b5d644454e47"
+    + "4d4b4575726f70652f4f736c6f6244454e474d813b9f621af3b00683703cc7405a7219a00f18c81e00603b0a"
+    + "e69b05940131f4"
+
+test "an old ledger's edit takes a name for good, and nothing else changes" with scenarios {
+  with_ledger(() => {
+    write_file("ledger", codec.from_hex(ledger_before_names) else panic("it's hex"))
+    expect run_command("run ledger --observations weather.csv")
+      == summary_of("3 settled, 0 revised, 0 withdrawn")
+    printed = (run_command("report ledger"), run_command("days ledger Oslo"))
+
+    for name in ["Ann", "Bo"] { write_named_edit(name) }
+    for file in ["Ann.csv", "Ann.csv", "forecasts.csv"] {
+      expect run_command("run ledger --forecasts {file}")
+        == summary_of("0 settled, 0 revised, 0 withdrawn")
+      expect run_command("run ledger --forecasts Bo.csv") == handed_off("Bo.csv", line: 2)
+      expect (run_command("report ledger"), run_command("days ledger Oslo")) == printed
+    }
+  })
+}
+
+test "a run that gives an edit two names stores neither" with scenarios {
+  with_ledger(() => {
+    saved = read_file_bytes("ledger")
+    for name in ["Ann", "Bo"] { write_named_edit(name) }
+    expect run_command("run ledger --forecasts Ann.csv --forecasts Bo.csv")
+      == handed_off("Bo.csv", line: 2)
+    expect read_file_bytes("ledger") == saved
+  })
+}
+
+test "of two runs that name an edit at once, only one gets it" with scenarios {
+  with_ledger(() => {
+    for name in ["Ann", "Bo"] { write_named_edit(name) }
+    check_concurrent("run ledger --forecasts Ann.csv", "run ledger --forecasts Bo.csv")
   })
 }
 
