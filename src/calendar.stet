@@ -5,6 +5,9 @@ import zone { Zone }
 // A whole hour of UTC, numbered from the one that began 1970.
 pub type Hour = Int
 
+// A week from Monday to Sunday, numbered from the one in which 1970 began, on a Thursday.
+pub type Week = Int
+
 // A date whose end is on the calendar too.
 pub type ForecastDate = Date where it.year <= 9998, "must be before the year 9999"
 
@@ -67,3 +70,5 @@ pub fn yesterday_at(now: Moment, local: Zone) -> Date? {
 
   local.to_local(now).date.plus_days(-1)
 }
+
+pub fn week_of(date: Date) -> Week { (date.day_number() + 3).floor_div(7) }

@@ -41,3 +41,9 @@ test "days ahead are counted on the local calendar" {
   expect days_ahead(at("2026-01-08T14:59:59Z"), on("2026-01-10"), tokyo) == 2
   expect days_ahead(at("2026-01-08T15:00:00Z"), on("2026-01-10"), tokyo) == 1
 }
+
+test "a week runs from Monday to Sunday, even across New Year" {
+  (monday, next_monday) = each(("1969-12-29", "1970-01-05"), ("2021-12-27", "2022-01-03"))
+  expect on(monday).through(on(next_monday)).map(date => week_of(date) - week_of(on(monday)))
+    == [0, 0, 0, 0, 0, 0, 0, 1]
+}

@@ -5,7 +5,7 @@ import ./elements { Value, wet }
 // One rival's totals. An error is the prediction less the observation.
 pub data Errors { cases: Int = 0, signed: Int = 0, absolute: Int = 0, squared: Int = 0 }
 
-fn error_of(predicted: Value, case: Case) -> Int { predicted.units - case.observed.units }
+pub fn error_of(predicted: Value, case: Case) -> Int { predicted.units - case.observed.units }
 
 fn Errors.add(edit self, error: Int) {
   @cases += 1

@@ -1,0 +1,85 @@
+// What edits gained over the automatic forecast, and whether that's more than luck.
+import big { Integer }
+import time { Date }
+import ./calendar { Week }
+import ./cases { Case }
+import ./elements { Element }
+import ./scores
+
+// What one edit gained, and the week that it forecast. The amount is in hundredths of a degree, or
+// ten-thousandths of a Brier score.
+pub data Gain { week: Week, amount: Int }
+
+pub fn Gain.of(case: Case, date: Date, element: Element) -> Gain {
+  spec automatic = case.pair.automatic.value
+  spec published = scores.published(case)
+  claim result.week == calendar.week_of(date)
+  claim result.amount == match element {
+    :high | :low => scores.distance(automatic, case) - scores.distance(published, case)
+    :rain => scores.squared_miss(automatic, case) - scores.squared_miss(published, case)
+  }
+
+  edited = case.pair.edited else panic("only an edited case has a gain")
+  before = scores.error_of(case.pair.automatic.value, case)
+  after = scores.error_of(edited.value, case)
+  amount = if element == :rain {
+    before * before - after * after
+  } else {
+    before.abs() - after.abs()
+  }
+
+  Gain { week: calendar.week_of(date), amount }
+}
+
+// One weather system fools many places for days, so luck is judged by each week's total.
+pub type Tally {
+  pub readonly cases: Int = 0,
+  pub readonly total: Int = 0,
+  pub readonly by_week: Map<Week, Int> = Map(),
+}
+
+pub fn Tally.new() -> Tally { Tally {} }
+
+pub fn Tally.add(edit self, gain: Gain) {
+  @cases += 1
+  @total += gain.amount
+  @by_week.get_or_insert(gain.week, 0) += gain.amount
+}
+
+const fewest_weeks = 6
+
+// This is W × Q − T², for W weeks whose totals add up to T, and whose squares add up to Q.
+fn Tally.spread(self) -> Integer {
+  var squares = Integer.from_int(0)
+  for total in @by_week.values() { squares = squares.add(square(total)) }
+  squares.mul_int(@by_week.size).sub(square(@total))
+}
+
+fn square(number: Int) -> Integer { Integer.from_int(number).mul_int(number) }
+
+pub table Verdict | label: Str {
+  too_few         | "too few"
+  better          | "better"
+  worse           | "worse"
+  unclear         | "unclear"
+}
+
+pub fn Tally.verdict(self) -> Verdict {
+  weeks = @by_week.size
+  if weeks < fewest_weeks { return :too_few }
+
+  // The total's margin is 5/2 × √(spread / (weeks − 1)). Squaring both keeps to whole numbers.
+  if square(@total).mul_int(4 * (weeks - 1)).compare(@spread().mul_int(25)) <= 0 { return :unclear }
+  if @total > 0 { :better } else { :worse }
+}
+
+// Returns twice the total's margin, rounded down, or none if there are too few weeks. Dividing that
+// by an even number and rounding to the nearest gives what the exact margin would.
+pub fn Tally.doubled_margin(self) -> Int? {
+  weeks = @by_week.size
+  if weeks < fewest_weeks { return none }
+  squared = @spread().mul_int(25).div_rem_floor(Integer.from_int(weeks - 1))
+    else panic("there's more than one week")
+  squared.quotient.magnitude.sqrt().to_integer().to_int()
+    else panic("it's under 6 times the sizes of the gains together")
+}
