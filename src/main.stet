@@ -9,11 +9,14 @@ import ./ledger { Ledger, Name, Site }
 import ./ledger_file
 import ./report
 import ./scoreboard { Selection }
+import ./standings { Grouping }
+import ./verdict
 
 // Holds forecasts until their weather arrives, and scores edits against the automatic forecast.
 type Command =
   | run(ledger: cli.File, Run)  // store new forecasts and readings, and settle what's complete
   | report(ledger: cli.File, Selection)  // print the scores
+  | verdict(ledger: cli.File, Selection, Rows)  // say whether edits gained more than luck would
   | days(ledger: cli.File, place: Text)  // list a place's local days, and their missing readings
 
 Command is cli.Cli
@@ -24,6 +27,12 @@ data Run {
   observations: List<cli.File>,  // CSV of station,hour_ending,reported,temp_c,rain_mm
   amend_places: Bool,  // let --places change a station or zone, for all of a place's history
 }
+
+data Rows {
+  grouping: Grouping = :ahead,  // what to give a row of its own
+}
+
+Rows is cli.Cli { grouping as "--by" }
 
 // Why a command couldn't be carried out.
 data Stopped { message: Text }
@@ -94,6 +103,7 @@ fn carry_out(command: Command) -> Text {
     :run(file, options) =>
       ledger_file.update(file.path(), (edit kept) => add_inputs(edit kept, options, Clock.now()))
     :report(file, selection) => report.text(load(file, selection), selection)
+    :verdict(file, selection, rows) => verdict.text(load(file, selection), selection, rows.grouping)
     :days(file, name) => {
       kept = ledger_file.load(file.path())
       place = kept.places.get(name) else fail no_such_place(name)

@@ -7,13 +7,13 @@ import ./scoreboard { Breakdown, Scoreboard, Selection }
 import ./scores { Baselines, Errors, Frequency, Reliability, Scores }
 
 type Tenths = Decimal(1)
-type Hundredths = Decimal(2)
-type Thousandths = Decimal(3)
+pub type Hundredths = Decimal(2)
+pub type Thousandths = Decimal(3)
 
 // One line of a table of scores.
 data Line { place: Text, days_ahead: Text, scores: Scores }
 
-fn ratio<D: Decimal>(total: Int, count: Int) -> Text {
+pub fn ratio<D: Decimal>(total: Int, count: Int) -> Text {
   rounded = D.from_ratio(total, count, :half_up) else panic("a mean is only shown if it has cases")
   rounded.text()
 }
@@ -24,7 +24,7 @@ fn penalty(errors: Errors, element: Element) -> Int {
   if element == :rain { errors.squared } else { errors.absolute }
 }
 
-fn with_sign(number: Str) -> Text {
+pub fn with_sign(number: Str) -> Text {
   if number.starts_with("-") { number } else { "+{number}" }
 }
 

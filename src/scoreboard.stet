@@ -15,9 +15,11 @@ pub data Selection {
 
 pub Selection is cli.Cli { place as "--place NAME" }
 
-fn Selection.has_place(self, name: Name) -> Bool { @place is none or @place == name }
+pub fn Selection.has_place(self, name: Name) -> Bool { @place is none or @place == name }
 
-fn Selection.has_date(self, date: Date) -> Bool { (@from else date) <= date <= (@to else date) }
+pub fn Selection.has_ahead(self, days: Int) -> Bool { @ahead is none or @ahead == days }
+
+pub fn Selection.has_date(self, date: Date) -> Bool { (@from else date) <= date <= (@to else date) }
 
 // The scores of one place, or of all of them.
 pub type Breakdown {
@@ -106,7 +108,7 @@ fn Scoreboard.add_cases(
   for at, case in scored {
     invariant @extends(old self, name, element, selection.cases_among(scored[..at]))
 
-    if selection.ahead is some(days) and case.days_ahead != days { continue }
+    if not selection.has_ahead(case.days_ahead) { continue }
     @by_place.get_or_insert(name, Breakdown {}).add(case)
     @all_places.add(case)
     if element == :rain { @reliability.add(case) }
