@@ -10,6 +10,7 @@ import time
 import ./clutter { cluttered }
 import ./model { Town, World }
 import ./model_output { Focus }
+import ./model_verdict
 import ./samples { at }
 
 const forecast_header = "place,date,source,issued,high_c,low_c,rain_percent\n"
@@ -684,13 +685,18 @@ test "a closed pipe ends a report as it does other commands" with scenarios {
   })
 }
 
-fn expect_report(world: World, focus: Focus) {
-  printed = run_command(focus.command())
-  expect (printed.exit_code, printed.stderr) == (0, "")
-  expect model_output.squeezed(printed.stdout) == model_output.report(world, focus)
+fn expect_report_and_verdicts(world: World, focus: Focus) {
+  expect model_output.squeezed(output_of(focus.command("report ledger")))
+    == model_output.report(world, focus)
+
+  edits = model_verdict.edits_in(world, focus)
+  for heading in ["ahead", "place", "forecaster"] {
+    expect model_output.squeezed(output_of(focus.command("verdict ledger --by {heading}")))
+      == model_verdict.lines(edits, heading)
+  }
 }
 
-test "each summary and report matches the model, as places and rows arrive in any order" (seed: u64)
+test "each summary, report and verdict matches the model, as rows arrive in any order" (seed: u64)
     with scenarios {
   scenarios.run(main, autostart: false, () => {
     var rng = random.new(seed), towns = Town.all.map(town => town), known = World {}
@@ -707,7 +713,7 @@ test "each summary and report matches the model, as places and rows arrive in an
 
       expect run_command("run ledger --observations o.csv --forecasts f.csv --places p.csv")
         == CommandResult { stdout: model_output.summary(known, later) }
-      expect_report(later, Focus {})
+      expect_report_and_verdicts(later, Focus {})
       known = later
     }
 
@@ -721,7 +727,7 @@ test "each summary and report matches the model, as places and rows arrive in an
 
     (town, day, ahead) = (towns[rng.below(3)], rng.between(2, 3), rng.below(3))
     for focus in [Focus { town }, Focus { day }, Focus { ahead }, Focus { town, day, ahead }] {
-      expect_report(world, focus)
+      expect_report_and_verdicts(world, focus)
     }
   })
 }

@@ -22,7 +22,15 @@ fn Town.edge_hours(self) -> List<Int> {
 }
 
 // `values` has the high, the low and the chance of rain.
-pub data Issue { town: Town, day: Int, is_edit: Bool, hour: Int, values: List<Int?> }
+pub data Issue {
+  town: Town,
+  day: Int,
+  is_edit: Bool,
+  hour: Int,
+  values: List<Int?>,
+  forecaster: Text,
+}
+
 pub data Observation { station: Text, hour: Int, version: Int, degrees: Int?, tenths_of_mm: Int? }
 pub data World { issues: List<Issue> = [], observations: List<Observation> = [] }
 
@@ -57,7 +65,8 @@ pub fn random_world(edit rng: random.Rng) -> World {
       for (day, is_edit) in [(2, false), (2, true), (3, false), (3, true)] {
         values = List.filled_by(3, _ => seldom_blank(edit rng, 9))
         if rng.below(2) == 0 {
-          world.issues.push(Issue { town, day, is_edit, hour, values })
+          forecaster = ["", "Ann", "Bo"][rng.below(3)]
+          world.issues.push(Issue { town, day, is_edit, hour, values, forecaster })
         }
       }
     }
@@ -102,14 +111,16 @@ pub fn places_file(towns: [Town], edit rng: random.Rng) -> Text {
   csv_file("place,station,zone", rows, edit rng)
 }
 
+// Has each forecast both with its name and without it.
 pub fn World.forecasts_file(self, edit rng: random.Rng) -> Text {
-  rows = @issues.map(issue => {
+  rows = @issues.flat_map(issue => {
     source = if issue.is_edit { "edited" } else { "automatic" }
     values = issue.values.map(value => cell(value)).join(",")
-    "{issue.town.name},{date_of(issue.day)},{source},{time_at(issue.hour)},{values}"
+    row = "{issue.town.name},{date_of(issue.day)},{source},{time_at(issue.hour)},{values}"
+    [issue.forecaster, ""].map(name => "{row},{name}")
   })
 
-  csv_file("place,date,source,issued,high_c,low_c,rain_percent", rows, edit rng)
+  csv_file("place,date,source,issued,high_c,low_c,rain_percent,forecaster", rows, edit rng)
 }
 
 pub fn World.observations_file(self, edit rng: random.Rng) -> Text {

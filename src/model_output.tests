@@ -25,7 +25,7 @@ pub fn summary(earlier: World, later: World) -> Text {
 }
 
 // Rounds a half away from 0.
-fn quotient(total: Int, count: Int, places: Int, plus: Str = "") -> Text {
+pub fn quotient(total: Int, count: Int, places: Int, plus: Str = "") -> Text {
   scale = 10.pow(places)
   units = (2 * total.abs() * scale + count) / (2 * count)
   "{if total < 0 and units > 0 { "-" } else { plus }}{units / scale}.{(units % scale).zero_pad(places)}"
@@ -137,11 +137,11 @@ table title(element: Element) -> Str {
   :rain => "== Rain: Brier score (and bias, in percentage points)"
 }
 
-// What a report is narrowed to.
+// What a report or a verdict is narrowed to.
 pub data Focus { town: Town? = none, day: Int? = none, ahead: Int? = none }
 
-pub fn Focus.command(self) -> Text {
-  var line = "report ledger"
+pub fn Focus.command(self, start: Str) -> Text {
+  var line: Text = start
   if @town is some(town) { line.add(" --place {town.name}") }
   if @day is some(day) {
     line.add(" --from {model.date_of(day)} --to {model.date_of(day)}")
@@ -151,18 +151,22 @@ pub fn Focus.command(self) -> Text {
   line
 }
 
+pub fn Focus.outcomes(self, world: World, element: Element) -> List<Outcome> {
+  var outcomes = world.outcomes(element)
+  if @town is some(town) { outcomes.retain(o => o.town == town) }
+  if @day is some(day) { outcomes.retain(o => o.day == day) }
+  if @ahead is some(days) {
+    for edit outcome in outcomes { outcome.contests.retain(c => c.ahead == days) }
+  }
+
+  outcomes
+}
+
 pub fn report(world: World, focus: Focus) -> List<Text> {
   var lines = List<Text>()
   for element in Element.all {
-    var outcomes = world.outcomes(element)
-    if focus.town is some(town) { outcomes.retain(o => o.town == town) }
-    if focus.day is some(day) { outcomes.retain(o => o.day == day) }
-    if focus.ahead is some(days) {
-      for edit outcome in outcomes { outcome.contests.retain(c => c.ahead == days) }
-    }
-
     lines.push(title(element))
-    lines += section(outcomes, element)
+    lines += section(focus.outcomes(world, element), element)
   }
 
   lines

@@ -5,6 +5,7 @@ places=${PLACES:-100}
 
 # It's always 10 degrees and dry. Each day from 9 January is forecast 1 to 7 days ahead. The
 # automatic high is a degree too warm for each day ahead, and the edited one is 3 degrees too cold.
+# Each number of days ahead has its own forecaster.
 awk -v places="$places" 'BEGIN {
   split("31 28 31 30 31 30 31 31 30 31 30 31", month_days)
   for (month = 1; month <= 12; month++)
@@ -13,7 +14,7 @@ awk -v places="$places" 'BEGIN {
 
   print "place,station,zone" > "places.csv"
   print "station,hour_ending,reported,temp_c,rain_mm" > "observations.csv"
-  print "place,date,source,issued,high_c,low_c,rain_percent" > "forecasts.csv"
+  print "place,date,source,issued,high_c,low_c,rain_percent,forecaster" > "forecasts.csv"
   for (place = 0; place < places; place++) {
     print "P" place ",S" place ",UTC" > "places.csv"
     for (hour = 1; hour <= 365 * 24; hour++) {
@@ -22,8 +23,8 @@ awk -v places="$places" 'BEGIN {
     }
     for (day = 8; day < 365; day++) for (ahead = 1; ahead <= 7; ahead++) {
       target = "P" place "," date[day]
-      print target ",automatic," date[day - ahead] "T06:00:00Z," (10 + ahead) ",10,20" > "forecasts.csv"
-      print target ",edited," date[day - ahead] "T07:00:00Z,7,,10" > "forecasts.csv"
+      print target ",automatic," date[day - ahead] "T06:00:00Z," (10 + ahead) ",10,20," > "forecasts.csv"
+      print target ",edited," date[day - ahead] "T07:00:00Z,7,,10,F" ahead > "forecasts.csv"
     }
   }
 }'
@@ -42,6 +43,12 @@ expect_line "Stored $((days * 14)) new forecasts. Cases: $((days * 21)) settled 
 expect_line "P0 1 357 3.00 (-3.00) 1.00 (+1.00) 0.00 (+0.00) 0 357 hurt"
 expect_line "(all) 3 $days 3.00 (-3.00) 3.00 (+3.00) 0.00 (+0.00) 0 0 tied"
 expect_line "(all) all $((days * 7)) 3.00 (-3.00) 4.00 (+4.00) 0.00 (+0.00) $((days * 4)) $((days * 2)) helped"
+
+"$PROGRAM" verdict ledger --by forecaster > out
+expect_line "high F1 $days 52 -2.00 0.07 worse"
+expect_line "high F3 $days 52 +0.00 0.00 unclear"
+expect_line "high (all) $((days * 7)) 52 +1.00 0.03 better"
+expect_line "rain (all) $((days * 7)) 52 +0.030 0.001 better"
 
 # A shower revises the 7 cases for its day, and the 7 that repeat that day as yesterday.
 head -n 1 observations.csv > shower.csv
