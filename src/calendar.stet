@@ -71,4 +71,9 @@ pub fn yesterday_at(now: Moment, local: Zone) -> Date? {
   local.to_local(now).date.plus_days(-1)
 }
 
-pub fn week_of(date: Date) -> Week { (date.day_number() + 3).floor_div(7) }
+pub fn week_of(date: Date) -> Week {
+  // Week 0 began three days before 1970, and each week begins on the date's own Monday.
+  claim 7 * result - 3 == date.day_number() - (date.weekday() - 1)
+
+  (date.day_number() + 3).floor_div(7)
+}

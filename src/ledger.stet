@@ -35,6 +35,14 @@ pub spec fn Place.prediction_count(self, element: Element) -> Int {
 }
 
 pub type Ledger { pub readonly places: Map<Name, Place>, stations: Map<Name, Station> }
+  // Each name belongs to a stored edit.
+  claim every _, place in @places {
+    every key, _ in place.forecasters {
+      place.days.get(key.0) is some(day)
+        and any stored in day.edited.forecasts { stored.issued == key.1 }
+    }
+  }
+
   // Nobody can hand off a bad edit: a stored name never changes or goes.
   claim every method {
     every name: Name, date: Date, issued: Moment {
@@ -144,6 +152,13 @@ pub fn Ledger.add_forecast(
       } else {
         (old self).forecaster(n, d, issued)
       }
+  }
+
+  // Loading a forecast again, with any name, leaves all that the report is made from as it was.
+  claim if (old self).has_forecast(name, date, source, forecast) {
+    (if succeeds { not result }) and every other: Name {
+      identical(@places.get(other)?.days, (old @places).get(other)?.days)
+    }
   }
 
   // It's only refused if its place is unknown, or it contradicts a stored forecast or name.

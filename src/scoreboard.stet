@@ -47,7 +47,7 @@ pub data Scoreboard {
   unscored: Unscored = Unscored {},
 }
 
-spec fn Selection.within_dates(self, settled: [(Date, Settlement)]) -> [Settlement] {
+pub spec fn Selection.within_dates(self, settled: [(Date, Settlement)]) -> [Settlement] {
   claim if @from is none and @to is none {
     result.sum(day => day.prediction_count()) == settled.sum(((_, day)) => day.prediction_count())
   }
@@ -58,7 +58,7 @@ spec fn Selection.within_dates(self, settled: [(Date, Settlement)]) -> [Settleme
   })
 }
 
-spec fn Selection.days_at(self, kept: Ledger, name: Name, element: Element) -> [Settlement] {
+pub spec fn Selection.days_at(self, kept: Ledger, name: Name, element: Element) -> [Settlement] {
   place = kept.places.get(name) else return []
   if @place is some(only) and only != name {
     []
@@ -67,11 +67,11 @@ spec fn Selection.days_at(self, kept: Ledger, name: Name, element: Element) -> [
   }
 }
 
-spec fn Selection.cases_among(self, scored: [Case]) -> [Case] {
+pub spec fn Selection.cases_among(self, scored: [Case]) -> [Case] {
   scored.filter(case => @ahead is none or @ahead == case.days_ahead)
 }
 
-spec fn Selection.cases_on(self, days: [Settlement]) -> [Case] {
+pub spec fn Selection.cases_on(self, days: [Settlement]) -> [Case] {
   days.flat_map(day => @cases_among(day.cases))
 }
 
