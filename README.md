@@ -8,12 +8,15 @@ the automatic forecast, and whether either beats repeating yesterday.
     tmp/hindsight run tmp/ledger --observations sample/observations.csv
     tmp/hindsight run tmp/ledger --observations sample/corrections.csv
     tmp/hindsight report tmp/ledger
+    tmp/hindsight verdict tmp/ledger
     tmp/hindsight days tmp/ledger Bergen
 
 - `run` adds any mix of files to the ledger, which it creates if need be, and says how many cases
   were settled, revised or withdrawn. Files can come in any order once their places are known, and
   can be loaded again. One bad row refuses the whole run, and its file and line are named.
 - `report` prints the scores. Narrow it with `--place`, `--ahead`, `--from` and `--to`.
+- `verdict` says whose edits beat the automatic forecast by more than luck. It has the same options,
+  and `--by`, which is `ahead` (the default), `place` or `forecaster`.
 - `days` lists a place's local days, with what was observed and what's still missing.
 
 It exits with 1 if a file is refused or can't be read or saved, 2 for a wrong command line, and 3 if
@@ -27,11 +30,16 @@ an offset, as in `2026-11-02T05:00:00Z`.
 | Option | Columns |
 |-|-|
 | `--places` | `place`, `station`, `zone` (such as `Europe/Oslo`) |
-| `--forecasts` | `place`, `date` (local), `source` (`automatic` or `edited`), `issued`, `high_c`, `low_c`, `rain_percent` |
+| `--forecasts` | `place`, `date` (local), `source` (`automatic` or `edited`), `issued`, `high_c`, `low_c`, `rain_percent`, and optionally `forecaster` |
 | `--observations` | `station`, `hour_ending` (a whole UTC hour), `reported`, `temp_c`, `rain_mm` |
 
 A blank number wasn't predicted, or wasn't observed. To correct an hour, send its whole row again
 with a later `reported` time. To mend a place's station or zone, add `--amend-places`.
+
+`forecaster` names who made an edit, and is ignored on automatic rows. An edit that was stored without
+a name, as in an older ledger, takes one when it's loaded again with it. That name then stays, and a
+run that gives the edit a different one is refused. Once this version has saved a ledger, versions
+from before names can't open it.
 
 A file's last line has to end with a line break, LF or CRLF, unless it's only white space. Otherwise
 the run is refused, since the file may have been cut short, and 70 that's cut to 7 looks whole. If the
@@ -54,19 +62,54 @@ file then adds the rest.
 - A smaller error is better. A positive bias is too warm, or too wet. Rain's error is the Brier score,
   the mean squared error of the probability.
 - *Won* and *lost* count the edits that were closer and further than the automatic forecast. *Helped*
-  and *hurt* compare their errors before rounding. That's no test of significance, so mind the cases.
+  and *hurt* compare their errors before rounding. They don't allow for luck, which the verdict does.
 - Rain also has a table of how often each stated chance came true, and each section ends by counting
   the predictions that aren't scored, with the reasons.
+
+## The verdict
+
+To see whether your edits help, run `verdict LEDGER --by forecaster` and find your name.
+
+    element  forecaster  cases  weeks    gain  margin  verdict
+    high     Ann             6      6   +1.67    1.67  unclear
+    high     (unnamed)       1      1   -1.00       -  too few
+    high     (all)           7      6   +1.29    1.54  unclear
+    low      (all)           0      0       -       -  too few
+    rain     Bo              6      6  -0.200   0.115    worse
+    rain     (unnamed)       1      1  +0.150       -  too few
+    rain     (all)           7      6  -0.150   0.104    worse
+
+- The *cases* are the report's edited ones. A case is yours if you made the edit that was scored, so a
+  day's high may be yours and its rain someone else's.
+- The *gain* is how much smaller your error was than the automatic forecast's, on average: in °C for
+  temperatures, and in Brier score for rain. Above 0 is good.
+- The *margin* is how large a gain or a loss luck alone might give you. One weather system fools many
+  places for days, so it goes by how much your total gain varies from week to week.
+- *Weeks* counts those in which you have a case. They run from Monday to Sunday, by the local date
+  that was forecast.
+- The verdict is *better* if the gain is above the margin, *worse* if it's below minus the margin, and
+  otherwise *unclear*. They're compared before rounding. Under 6 weeks are *too few* to judge.
+
+"Unclear" doesn't mean useless. It means that these weeks can't tell your skill from luck, and a small,
+real gain may take many more to show. And about one row in twenty may still be "better" or "worse" by
+luck, so don't make much of one such row in a long table, or of one found by trying many options.
+
+For N cases in W weeks, the margin is 2.5 × √((W × Q − T²) / (W − 1)) / N, where T is the sum of the
+weeks' total gains, and Q the sum of their squares.
 
 NOTES.md has the choices that were made where the spec is silent.
 
 ## What's proved and what's tested
 
-Proved, for all inputs, from what's handed to the ledger to the totals behind the report:
+Proved, for all inputs, from what's handed to the ledger to the totals behind the report and the
+verdict:
 - **Storing.** A forecast is filed once, under its own place, date and source, and is only refused if
-  its place is unknown or it contradicts a stored one. Of a station's readings for an hour, the one
-  reported last stands. Neither disturbs another forecast or reading, and nor does adding or amending
-  a place.
+  its place is unknown or it contradicts a stored forecast or name. Of a station's readings for an
+  hour, the one reported last stands. Neither disturbs another forecast or reading, and nor does
+  adding or amending a place.
+- **Names.** An edit takes the first name that it's given, and another is refused. An automatic
+  forecast takes none. A stored name never changes or goes. Naming a stored edit doesn't count as a
+  new forecast, and changes no forecast, reading, station or zone.
 - **Weather.** A day has the hours that begin between its start and the next day's. It only has a
   high, a low or rain if each hour has that reading, so a gap is never dry weather. The high and the
   low are the extremes of its hours, and it's wet exactly when they total 0.2 mm or more.
@@ -80,7 +123,10 @@ Proved, for all inputs, from what's handed to the ledger to the totals behind th
 - **Counting once.** Each case that the report's options select is counted once for its place and once
   for all places, under its own days ahead, and a chance of rain is counted for whoever stated it. In
   a full report, every stored prediction is in one case or under one true reason for not being scored.
-- **Saving.** Only `run` writes files, by one update, and it never carries on past a file that it
+- **The verdict.** It counts just the edited cases of the report with the same options, each once in
+  its group and once for all, with its own gain and week. *Better*, *worse* and *too few* follow the
+  rule above exactly. Nobody is *worse* without an edit that lost, or *better* without one that won.
+ Only `run` writes files, by one update, and it never carries on past a file that it
   couldn't read or a row that the ledger refused. A ledger's bytes read back as the same ledger.
 
 Also proved: the step that looks for a cut passes on a file's text only up to a line break, and leaves
@@ -98,13 +144,17 @@ Only tested:
 - What's printed: putting each total in its row and column, rounding, the run's summary and `days`.
   Whole reports and summaries are compared with a separate model, over several runs of shuffled and
   repeated rows, with gaps, corrections, three zones, a shared station and a clock change.
+- The verdict's printed gains and margins, and its rows' order and labels. Whole tables are compared
+  with a separate model on those runs, and on nine-week seasons. Also that a ledger from before names
+  opens, and that the report and `days` print the same after its edit is named.
 - That every complete day is found. That needs a zone's dates to agree with the starts of its days,
   which is tested for each zone through 2026.
 - That a run starts from the saved ledger, leaves a damaged one alone, and saves all or nothing
   through refusals, kills, power cuts and disk faults. Also that two runs at once take turns.
 
 Checked at run time: the ranges of numbers, a reading's times, the ledger's checksum, the order of
-its stored forecasts, and that each place has a known zone and a station.
+its stored forecasts, that each name belongs to a stored edit, and that each place has a known zone
+and a station.
 
 Each command reads the whole ledger. A year for 100 places (500,000 forecasts and 876,000 readings)
-makes a file of 28 MB, and a run then takes about a second and 230 MB of memory.
+makes a file of 32 MB if every edit is named, and a run then takes about a second and 290 MB of memory.

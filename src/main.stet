@@ -23,7 +23,8 @@ Command is cli.Cli
 
 data Run {
   places: List<cli.File>,  // CSV of place,station,zone
-  forecasts: List<cli.File>,  // CSV of place,date,source,issued,high_c,low_c,rain_percent
+  // CSV of place,date,source,issued,high_c,low_c,rain_percent[,forecaster]
+  forecasts: List<cli.File>,
   observations: List<cli.File>,  // CSV of station,hour_ending,reported,temp_c,rain_mm
   amend_places: Bool,  // let --places change a station or zone, for all of a place's history
 }
