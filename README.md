@@ -147,6 +147,7 @@ Only tested:
 - The verdict's printed gains and margins, and its rows' order and labels. Whole tables are compared
   with a separate model on those runs, and on nine-week seasons. Also that a ledger from before names
   opens, and that the report and `days` print the same after its edit is named.
+- That the verdict tells two places' cases apart where they're alike in every number and time.
 - That every complete day is found. That needs a zone's dates to agree with the starts of its days,
   which is tested for each zone through 2026.
 - That a run starts from the saved ledger, leaves a damaged one alone, and saves all or nothing

@@ -50,6 +50,10 @@ expect_line "high F3 $days 52 +0.00 0.00 unclear"
 expect_line "high (all) $((days * 7)) 52 +1.00 0.03 better"
 expect_line "rain (all) $((days * 7)) 52 +0.030 0.001 better"
 
+# Every place has the very same cases, and each keeps its own.
+"$PROGRAM" verdict ledger --by place > out
+for place in 0 $((places - 1)); do expect_line "high P$place 2499 52 +1.00 0.03 better"; done
+
 # A shower revises the 7 cases for its day, and the 7 that repeat that day as yesterday.
 head -n 1 observations.csv > shower.csv
 echo "S0,2025-06-01T12:00:00Z,2025-07-01T00:00:00Z,10,2" >> shower.csv
