@@ -1,21 +1,31 @@
 # Notes
 
 ## Open questions about the spec
-None.
+- **Should `--allow-missing` score rain on a day with a gap?** Its ticket scores such a day from the
+  readings that it has, but SPEC.md says that missing observations never count as dry weather. They
+  clash where those readings total under 0.2 mm, so there rule 2 is kept and the rain isn't scored.
+  Where they total 0.2 mm or more, the day is wet whatever is missing, and is scored as the ticket asks.
+  So the option adds wet days and no dry ones, and rain looks more common than it is, which favors
+  whoever states higher chances. The owner could instead keep the option to temperatures, or give up
+  rule 2 under it.
 
 ## Rules that must always hold
 1. A forecast issued after its day began is never scored.
-2. A missing observation never counts as dry weather: a day is scored only when all its hours are in.
+2. A missing observation never counts as dry weather: a day is dry only when all its hours' rain is in,
+   whatever `--allow-missing` is. That goes for a forecast's yesterday too.
 3. Rivals are compared only on the cases that they share.
 4. Each prediction counts once, however often it's loaded or its observations are corrected.
 5. A station's latest word stands, in whatever order the files arrive.
 6. A run stores everything that it was given, or nothing.
 7. Wherever a good file is cut, loading it either is refused or stores only whole rows of that file.
 8. Loading the whole file after that gives the same report as if the cut one had never been offered.
-9. Each edited case in the report with the same options counts once in one of the verdict's groups and
-   once in its `(all)`, and nothing else counts, even after corrections.
+9. Each edited case in the report with the same options, `--allow-missing` among them, counts once in
+   one of the verdict's groups and once in its `(all)`, and nothing else counts, even after corrections.
 10. "Better" or "worse" is never said on under six weeks, or for a gain within its margin.
 11. A stored forecaster's name never changes or goes, and naming an edit changes nothing in the report.
+12. A day is never scored if it lacks more readings than `--allow-missing` gives, or has none. Without
+    the option, or with 0, it needs them all.
+13. Raising `--allow-missing` never removes a case or changes its numbers.
 
 ## Other rules
 - An edit's rival is the latest automatic forecast issued at or before it, which is the one that the
@@ -33,8 +43,11 @@ None.
   belongs to the day that it closes.
 - An hour belongs to the local day in which it begins. So where midnight isn't on a UTC hour, as in
   India, a day is observed from 00:30 to 00:30.
-- Rain is at least 0.2 mm in the local day. A day with a gap isn't scored even if it rained in the
-  other hours, since that would make rain look more common than it is.
+- Rain is at least 0.2 mm in the local day. A day with more gaps than are allowed isn't scored even if
+  it rained in the other hours.
+- Rain that rule 2 holds back is counted as awaiting its day, or its yesterday, like any other gap.
+- An hour that hasn't ended yet is lacking like any other, so `--allow-missing` can score a day up to
+  3 hours before it's over.
 - A blank in a correction takes the value away, and withdraws the cases that needed it.
 - A stored forecast can't be changed: different numbers with the same place, date, source and issue
   time are refused. So is a reading that differs from the standing one and has its `reported` time.
