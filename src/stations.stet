@@ -10,6 +10,9 @@ pub type Millimeters = Decimal(3)
 // The range is wider than the world's record, and leaves out codes for "missing" such as 999.
 pub type HourlyRain = Millimeters where 0 <= it <= 500, "must be from 0 to 500 millimeters"
 
+// How many of a day's hourly readings may be lacking.
+pub type Allowance = Int where 0 <= it <= 3
+
 const least_rain_of_a_wet_day: Millimeters = 0.2
 
 // What a station said about one hour, and when it said so.
@@ -56,16 +59,13 @@ pub fn Station.rain(self, hour: Hour) -> HourlyRain? {
   (try @readings.get(hour)).rain
 }
 
-// Returns none unless each of the hours has a temperature.
-fn Station.temperatures(self, hours: [Hour]) -> List<Value>? {
-  claim (result is not none) == hours.all(hour => @temperature(hour) is not none)
-  claim if result is some(all) {
-    all.size == hours.size and every i, hour in hours { @temperature(hour) == all[i] }
-  }
+// Returns the temperatures that were measured, or none if too many of the hours lack one.
+fn Station.temperatures(self, hours: [Hour], allow_missing: Allowance) -> List<Value>? {
+  claim (result is not none) == (hours.count(hour => @temperature(hour) is none) <= allow_missing)
+  claim if result is some(all) { all == hours.filter_map(hour => @temperature(hour)) }
 
-  var found = List<Value>()
-  for hour in hours { found.push(try @temperature(hour)) }
-  found
+  found = hours.filter_map(hour => @temperature(hour))
+  if hours.size - found.size <= allow_missing { found } else { none }
 }
 
 // Returns none unless each of the hours has an amount of rain.
@@ -78,13 +78,44 @@ pub fn Station.rainfall(self, hours: [Hour]) -> Millimeters? {
   total
 }
 
+// The hours that are in can show that a day was wet, but it takes all of them to show it was dry.
+fn Station.wet_or_dry(self, hours: [Hour], allow_missing: Allowance) -> Value? {
+  var total: Millimeters = 0, missing = 0
+  for hour in hours {
+    if @rain(hour) is some(amount) { total += amount } else { missing += 1 }
+  }
+
+  if missing > allow_missing { return none }
+  if total >= least_rain_of_a_wet_day { wet } else if missing == 0 { dry } else { none }
+}
+
 // Returns the element's value on the day that has these hours, or none if the day is incomplete.
-pub fn Station.observed(self, element: Element, hours: [Hour]) -> Value? {
-  // A day is settled when all its hours are in, and not before.
+pub fn Station.observed(
+  self,
+  element: Element,
+  hours: [Hour],
+  allow_missing: Allowance = 0,
+) -> Value? {
+  spec lacking = if element == :rain {
+    hours.count(hour => @rain(hour) is none)
+  } else {
+    hours.count(hour => @temperature(hour) is none)
+  }
+
+  // A day is settled when it has a reading and lacks no more than are allowed, and not before. But
+  // rain with a gap also has to be known to have fallen.
   claim (result is not none)
-    == (hours.size > 0 and every hour in hours {
-      if element == :rain { @rain(hour) is not none } else { @temperature(hour) is not none }
-    })
+    == (lacking < hours.size
+      and lacking <= allow_missing
+      and (element != :rain or lacking == 0 or hours.sum(hour => @rain(hour) else 0) >= 0.2))
+
+  // With no allowance, that's when all its hours are in.
+  claim if allow_missing == 0 {
+    (result is not none)
+      == (hours.size > 0 and every hour in hours {
+        if element == :rain { @rain(hour) is not none } else { @temperature(hour) is not none }
+      })
+  }
 
   // A day is never called dry while any of its hours was wet, or may have been.
   claim if element == :rain and result == dry {
@@ -104,18 +135,22 @@ pub fn Station.observed(self, element: Element, hours: [Hour]) -> Value? {
   }
 
   claim if element == :high and result is some(high) {
-    every hour in hours { @temperature(hour) is some(degrees) and degrees <= high }
+    every hour in hours {
+      if @temperature(hour) is some(degrees) { degrees <= high }
+    }
   }
 
   claim if element == :low and result is some(low) {
-    every hour in hours { @temperature(hour) is some(degrees) and degrees >= low }
+    every hour in hours {
+      if @temperature(hour) is some(degrees) { degrees >= low }
+    }
   }
 
   if hours.is_empty() { return none }
   match element {
-    :high => (try @temperatures(hours)).max()
-    :low => (try @temperatures(hours)).min()
-    :rain => if (try @rainfall(hours)) >= least_rain_of_a_wet_day { wet } else { dry }
+    :high => (try @temperatures(hours, allow_missing)).max()
+    :low => (try @temperatures(hours, allow_missing)).min()
+    :rain => @wet_or_dry(hours, allow_missing)
   }
 }
 

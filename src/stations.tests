@@ -24,7 +24,45 @@ test "a day with a gap is neither dry nor wet" {
 }
 
 test "a date that the zone skipped has no weather" {
-  expect Station().observed(each(Element.all), []) is none
+  expect Station().observed(each(Element.all), [], allow_missing: each(0..4)) is none
+}
+
+test "a day with no readings has no weather, even if all its hours may be missing" {
+  var station = Station()
+  station.record(0, reading_at(0, none, none))
+  expect station.observed(each(Element.all), [0, 1], allow_missing: 3) is none
+}
+
+test "absent rows and blank cells share the allowance, wherever they fall in a day of any length" {
+  (size, gaps, allow_missing) = (each(23, 24, 25), each(0..5), each(0..4))
+  (first, apart) = each((0, 1), (3, 5), (size - gaps, 1))
+  lacking = List.filled_by(gaps, gap => first + gap * apart)
+  hours = List.filled_by(size, hour => Int(hour))
+  var station = Station()
+  for hour in hours {
+    if not lacking.has(hour) {
+      station.record(hour, reading_at(0, Value(hour + 1), 0.1))
+    } else if hour % 2 == 0 {
+      station.record(hour, reading_at(0, none, none))
+    }
+  }
+
+  degrees = hours.filter(hour => not lacking.has(hour)).map(hour => Value(hour + 1))
+  expect Element.all.map(element => station.observed(element, hours, allow_missing))
+    == if gaps <= allow_missing { [degrees.last(), degrees.first(), wet] } else { [none; 3] }
+}
+
+test "a gap that's allowed leaves a wet day wet, but never makes a day dry" {
+  var station = Station()
+  allow_missing = each(1..4)
+  station.record(0, reading_at(0, 1, each(0, 0.199)))
+  if each(true, false) { station.record(1, reading_at(0, 2, none)) }
+  expect station.observed(:rain, [0], allow_missing) == dry
+  expect station.observed(:rain, [0, 1], allow_missing) is none
+  expect station.observed(:low, [0, 1], allow_missing) == 1
+
+  station.record(0, reading_at(1, 1, 0.2))
+  expect station.observed(:rain, [0, 1], allow_missing) == wet
 }
 
 test "a correction stands when the original is loaded again" {
