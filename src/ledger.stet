@@ -8,7 +8,7 @@ import ./calendar { ForecastDate, Hour }
 import ./cases { Settlement }
 import ./elements { Element }
 import ./forecasts { DayForecasts, Forecast, Source }
-import ./stations { Reading, Station }
+import ./stations { Allowance, Reading, Station }
 
 pub type Name = Text where not it.is_blank(), "can't be blank"
 
@@ -209,7 +209,12 @@ pub fn Ledger.station_of(self, place: Place) -> read Station {
 }
 
 // Settles one element on each date that was forecast for the place.
-pub fn Ledger.settle(self, place: Place, element: Element) -> List<(Date, Settlement)> {
+pub fn Ledger.settle(
+  self,
+  place: Place,
+  element: Element,
+  allow_missing: Allowance = 0,
+) -> List<(Date, Settlement)> {
   spec own_zone = tzdata.load(place.site.zone_name)
   spec own_station = @stations.get(place.site.station)
 
@@ -226,23 +231,24 @@ pub fn Ledger.settle(self, place: Place, element: Element) -> List<(Date, Settle
         day.value.edited.predictions(element),
         day.key,
         there,
-        station.daily(element, there),
+        station.daily(element, there, allow_missing),
       )
   }
 
-  // Nothing is scored that was issued after its day began there, or whose day has a gap there.
+  // Nothing is scored that was issued after its day began there, or whose day is incomplete there.
   claim every (date, settlement) in result {
     every case in settlement.cases {
       own_zone is some(there)
         and own_station is some(station)
         and case.pair.automatic.issued <= there.start_of_day(date)
         and (if case.pair.edited is some(edited) { edited.issued <= there.start_of_day(date) })
-        and station.observed(element, calendar.hours_of(date, there)) == case.observed
+        and station.observed(element, calendar.hours_of(date, there), allow_missing)
+          == case.observed
     }
   }
 
   local = place.site.local_zone()
-  weather = @station_of(place).daily(element, local)
+  weather = @station_of(place).daily(element, local, allow_missing)
   place.days.map((date, day) => {
     automatic = day.automatic.predictions(element)
     (date, cases.settle(automatic, day.edited.predictions(element), date, local, weather))

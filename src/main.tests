@@ -677,6 +677,283 @@ test "the verdict fails as the report does, and takes only its three groupings" 
   })
 }
 
+// Each day's lowest, usual and highest temperature in Bergen, from 25 March 2024.
+const spring_days = [
+  (1, 4, 8),
+  (0, 3, 6),
+  (2, 5, 10),
+  (-2, 2, 7),
+  (1, 4, 9),
+  (3, 6, 10),
+  (4, 7, 12),
+]
+
+// Temperatures are lacking for 1 hour on the 27th, 3 on the 28th and 4 on the 29th, which is wet.
+// The 31st has 23 hours, and lacks its last 2.
+fn spring_readings() -> Text {
+  absent = ["27T14", "28T04", "28T20"]
+  blank = ["28T10", "29T00", "29T01", "29T02", "29T03"]
+  var text: Text = observation_header
+  for hour in 0..6 * 24 + 21 {
+    when = "{25 + hour / 24}T{(hour % 24).zero_pad(2)}"
+    if absent.has(when) { continue }
+    (low, usual, high) = spring_days[hour / 24]
+    degrees = match hour % 24 {
+      4 => low
+      5 => low + 1
+      13 => high - 1
+      14 => high
+      else => usual
+    }
+
+    end = "2024-03-{when}:00:00Z"
+    temperature: Text = if blank.has(when) { "" } else { "{degrees}" }
+    text.add("FLO,{end},{end},{temperature},{if when == "29T09" { "1.5" } else { "0" }}\n")
+  }
+
+  text
+}
+
+const spring_forecasts = """
+  place,date,source,issued,high_c,low_c,rain_percent,forecaster
+  Bergen,2024-03-27,automatic,2024-03-26T05:00:00Z,8,1,,
+  Bergen,2024-03-27,edited,2024-03-26T07:00:00Z,11,,,Ann
+  Bergen,2024-03-28,automatic,2024-03-27T05:00:00Z,9,-3,,
+  Bergen,2024-03-28,edited,2024-03-27T07:00:00Z,8,-2,,Bo
+  Bergen,2024-03-29,automatic,2024-03-27T05:00:00Z,9,2,40,
+  Bergen,2024-03-29,edited,2024-03-27T07:00:00Z,10,,80,Ann
+  Bergen,2024-03-30,automatic,2024-03-27T05:00:00Z,12,2,30,
+  Bergen,2024-03-30,edited,2024-03-27T07:00:00Z,11,,10,Bo
+  Bergen,2024-03-30,automatic,2024-03-28T05:00:00Z,7,5,,
+  Bergen,2024-03-30,edited,2024-03-28T07:00:00Z,9,,,Ann
+  Bergen,2024-03-31,automatic,2024-03-29T05:00:00Z,11,4,,
+  Bergen,2024-03-31,edited,2024-03-29T07:00:00Z,14,,,Bo
+
+  """
+
+// Runs a scene that has a ledger of that week.
+fn with_gaps(scene: fn()) {
+  scenarios.run(main, autostart: false, () => {
+    write_file("places.csv", "place,station,zone\nBergen,FLO,Europe/Oslo\n")
+    write_file("forecasts.csv", spring_forecasts)
+    write_file("readings.csv", spring_readings())
+    expect output_of(
+      "run ledger --places places.csv --forecasts forecasts.csv --observations readings.csv"
+    ) == "Stored 12 new forecasts. Cases: 4 settled, 0 revised, 0 withdrawn.\n"
+
+    scene()
+  })
+}
+
+test "no reading may be missing unless that's asked for" with scenarios {
+  with_gaps(() => {
+    expect output_of("report ledger --allow-missing 0") == """
+      == High temperature: mean absolute error (and bias), in °C
+
+      Forecasts that were edited
+      place   ahead  cases        edited     automatic     yesterday  won  lost   edits
+      Bergen      3      1  1.00 (+1.00)  2.00 (+2.00)  4.00 (-4.00)    1     0  helped
+
+      Predictions that aren't scored
+        8 awaiting a complete day of readings
+        2 awaiting the readings of the day before issue
+
+      == Low temperature: mean absolute error (and bias), in °C
+
+      Forecasts that were left alone
+      place   ahead  cases     automatic     yesterday
+      Bergen      3      1  1.00 (-1.00)  3.00 (-3.00)
+
+      Predictions that aren't scored
+        5 awaiting a complete day of readings
+        1 awaiting the readings of the day before issue
+
+      == Rain: Brier score (and bias, in percentage points)
+
+      Forecasts that were edited
+      place   ahead  cases         edited      automatic       yesterday  won  lost   edits
+      Bergen      2      1  0.040 (-20.0)  0.360 (-60.0)  1.000 (-100.0)    1     0  helped
+      Bergen      3      1  0.010 (+10.0)  0.090 (+30.0)   0.000  (+0.0)    1     0  helped
+      Bergen    all      2  0.025  (-5.0)  0.225 (-15.0)   0.500 (-50.0)    2     0  helped
+
+      How often each stated chance came true
+      chance      edited  automatic (same cases)  automatic (left alone)
+      10%     0/1   0.0%                       -                       -
+      30%              -              0/1   0.0%                       -
+      40%              -              1/1 100.0%                       -
+      80%     1/1 100.0%                       -                       -
+
+      """
+    for command in ["report ledger", "verdict ledger"] {
+      expect output_of(command) == output_of("{command} --allow-missing 0")
+    }
+  })
+}
+
+test "a day or a yesterday that lacks an hour is scored from the rest" with scenarios {
+  with_gaps(() => {
+    expect output_of("report ledger --allow-missing 1") == """
+      == High temperature: mean absolute error (and bias), in °C
+
+      Forecasts that were edited
+      place   ahead  cases        edited     automatic     yesterday  won  lost   edits
+      Bergen      1      1  2.00 (+2.00)  1.00 (-1.00)  1.00 (-1.00)    0     1    hurt
+      Bergen      2      1  1.00 (-1.00)  3.00 (-3.00)  1.00 (-1.00)    1     0  helped
+      Bergen      3      1  1.00 (+1.00)  2.00 (+2.00)  4.00 (-4.00)    1     0  helped
+      Bergen    all      3  1.33 (+0.67)  2.00 (-0.67)  2.00 (-2.00)    2     1  helped
+
+      Predictions that aren't scored
+        6 awaiting a complete day of readings
+
+      == Low temperature: mean absolute error (and bias), in °C
+
+      Forecasts that were left alone
+      place   ahead  cases     automatic     yesterday
+      Bergen      1      1  1.00 (-1.00)  1.00 (-1.00)
+      Bergen      2      1  2.00 (+2.00)  1.00 (-1.00)
+      Bergen      3      1  1.00 (-1.00)  3.00 (-3.00)
+      Bergen    all      3  1.33 (+0.00)  1.67 (-1.67)
+
+      Predictions that aren't scored
+        4 awaiting a complete day of readings
+
+      == Rain: Brier score (and bias, in percentage points)
+
+      Forecasts that were edited
+      place   ahead  cases         edited      automatic       yesterday  won  lost   edits
+      Bergen      2      1  0.040 (-20.0)  0.360 (-60.0)  1.000 (-100.0)    1     0  helped
+      Bergen      3      1  0.010 (+10.0)  0.090 (+30.0)   0.000  (+0.0)    1     0  helped
+      Bergen    all      2  0.025  (-5.0)  0.225 (-15.0)   0.500 (-50.0)    2     0  helped
+
+      How often each stated chance came true
+      chance      edited  automatic (same cases)  automatic (left alone)
+      10%     0/1   0.0%                       -                       -
+      30%              -              0/1   0.0%                       -
+      40%              -              1/1 100.0%                       -
+      80%     1/1 100.0%                       -                       -
+
+      """
+    expect output_of("report ledger --allow-missing 2 --from 2024-03-31") == """
+      == High temperature: mean absolute error (and bias), in °C
+
+      Predictions that aren't scored
+        2 awaiting the readings of the day before issue
+
+      == Low temperature: mean absolute error (and bias), in °C
+
+      Predictions that aren't scored
+        1 awaiting the readings of the day before issue
+
+      == Rain: Brier score (and bias, in percentage points)
+
+      No predictions.
+
+      """
+    expect output_of("verdict ledger --allow-missing 3 --by forecaster") == """
+      element  forecaster  cases  weeks    gain  margin  verdict
+      high     Ann             2      1   +0.50       -  too few
+      high     Bo              3      1   +0.33       -  too few
+      high     (all)           5      1   +0.40       -  too few
+      low      Bo              1      1   +1.00       -  too few
+      low      (all)           1      1   +1.00       -  too few
+      rain     Ann             1      1  +0.320       -  too few
+      rain     Bo              1      1  +0.080       -  too few
+      rain     (all)           2      1  +0.200       -  too few
+
+      """
+  })
+}
+
+test "a late reading takes its gap's place, and a run still counts only whole days" with scenarios {
+  with_gaps(() => {
+    saved = read_file_bytes("ledger")
+    _ = output_of("report ledger --allow-missing 3")
+    expect read_file_bytes("ledger") == saved
+
+    write_file(
+      "late.csv",
+      observation_header
+        + "FLO,2024-03-27T14:00:00Z,2024-03-31T23:00:00Z,11,0\n"
+        + "FLO,2024-03-29T00:00:00Z,2024-03-31T23:00:00Z,4,0\n",
+    )
+    expect run_command("run ledger --observations late.csv")
+      == summary_of("4 settled, 0 revised, 0 withdrawn")
+    expect output_of("report ledger --allow-missing 3") == """
+      == High temperature: mean absolute error (and bias), in °C
+
+      Forecasts that were edited
+      place   ahead  cases        edited     automatic     yesterday  won  lost   edits
+      Bergen      1      2  0.50 (+0.50)  2.50 (-0.50)  2.00 (-2.00)    2     0  helped
+      Bergen      2      3  1.33 (+0.67)  1.33 (-1.33)  3.00 (-2.33)    1     2    tied
+      Bergen      3      1  1.00 (+1.00)  2.00 (+2.00)  4.00 (-4.00)    1     0  helped
+      Bergen    all      6  1.00 (+0.67)  1.83 (-0.50)  2.83 (-2.50)    4     2  helped
+
+      == Low temperature: mean absolute error (and bias), in °C
+
+      Forecasts that were edited
+      place   ahead  cases        edited     automatic     yesterday  won  lost   edits
+      Bergen      1      1  1.00 (-1.00)  2.00 (-2.00)  1.00 (+1.00)    1     0  helped
+
+      Forecasts that were left alone
+      place   ahead  cases     automatic     yesterday
+      Bergen      1      1  1.00 (-1.00)  1.00 (-1.00)
+      Bergen      2      3  1.00 (+1.00)  2.33 (-2.33)
+      Bergen      3      1  1.00 (-1.00)  3.00 (-3.00)
+      Bergen    all      5  1.00 (+0.20)  2.20 (-2.20)
+
+      == Rain: Brier score (and bias, in percentage points)
+
+      Forecasts that were edited
+      place   ahead  cases         edited      automatic       yesterday  won  lost   edits
+      Bergen      2      1  0.040 (-20.0)  0.360 (-60.0)  1.000 (-100.0)    1     0  helped
+      Bergen      3      1  0.010 (+10.0)  0.090 (+30.0)   0.000  (+0.0)    1     0  helped
+      Bergen    all      2  0.025  (-5.0)  0.225 (-15.0)   0.500 (-50.0)    2     0  helped
+
+      How often each stated chance came true
+      chance      edited  automatic (same cases)  automatic (left alone)
+      10%     0/1   0.0%                       -                       -
+      30%              -              0/1   0.0%                       -
+      40%              -              1/1 100.0%                       -
+      80%     1/1 100.0%                       -                       -
+
+      """
+  })
+}
+
+test "only the report and the verdict allow missing hours, and only 0 to 3" with scenarios {
+  with_ledger(() => {
+    for command in ["report ledger", "verdict ledger"] {
+      for hours in ["4", "-1", "1.5", "one", "''", ""] {
+        printed = run_command("{command} --allow-missing {hours}")
+        expect (printed.exit_code, printed.stdout) == (2, "")
+      }
+    }
+
+    for command in ["run ledger", "days ledger Oslo"] {
+      expect run_command("{command} --allow-missing 0").exit_code == 2
+    }
+  })
+}
+
+test "rain with a gap is scored once it's known to have fallen, and never as dry" with scenarios {
+  with_ledger(() => {
+    (day, reason, scores) = each(
+      ("2020-01-10", "a complete day of readings", "0.490 (-70.0)  1.000 (-100.0)"),
+      ("2020-01-08", "the readings of the day before issue", "0.090 (+30.0)  1.000 (+100.0)"),
+    )
+    correction = "2020-01-12T00:00:00Z,2"
+    write_file("gap.csv", "{observation_header}ENGM,{day}T12:00:00Z,{correction},\n")
+    _ = output_of("run ledger --observations weather.csv --observations gap.csv")
+    expect output_of("report ledger --allow-missing 3")
+      .ends_with("points)\n\nPredictions that aren't scored\n  2 awaiting {reason}\n")
+
+    write_file("shower.csv", "{observation_header}ENGM,{day}T13:00:00Z,{correction},0.2\n")
+    _ = output_of("run ledger --observations shower.csv")
+    expect output_of("report ledger --allow-missing 1").contains(scores)
+    expect output_of("report ledger").ends_with("  2 awaiting {reason}\n")
+  })
+}
+
 test "a closed pipe ends a report as it does other commands" with scenarios {
   with_ledger(() => {
     process = start_command(each("report ledger", "verdict ledger"))

@@ -5,12 +5,15 @@ import ./cases { Case, Settlement, Unscored }
 import ./elements { Element }
 import ./ledger { Ledger, Name }
 import ./scores { Reliability, Scores }
+import ./stations { Allowance }
 
 pub data Selection {
   place: Name? = none,  // only this place
   ahead: Size? = none,  // score only what was issued this many days ahead
   from: Date? = none,   // only this local date and later ones
   to: Date? = none,     // only this local date and earlier ones
+  // score a day that lacks up to N hourly readings, but never as dry
+  allow_missing: Allowance = 0,
 } where not (from is some(first) and to is some(last) and first > last), "--from is after --to"
 
 pub Selection is cli.Cli { place as "--place NAME" }
@@ -63,7 +66,7 @@ pub spec fn Selection.days_at(self, kept: Ledger, name: Name, element: Element) 
   if @place is some(only) and only != name {
     []
   } else {
-    @within_dates(kept.settle(place, element))
+    @within_dates(kept.settle(place, element, @allow_missing))
   }
 }
 
@@ -141,6 +144,7 @@ fn Scoreboard.add_place(
 pub fn gather(kept: Ledger, element: Element, selection: Selection) -> Scoreboard {
   spec entries = kept.places.entry_list()
   spec days = entries.flat_map(entry => selection.days_at(kept, entry.key, element))
+  spec is_full = selection == Selection { allow_missing: selection.allow_missing }
 
   // Each selected case is counted once for its place, once for all places and, if it's of rain,
   // once among the stated chances. Nothing else is.
@@ -154,7 +158,7 @@ pub fn gather(kept: Ledger, element: Element, selection: Selection) -> Scoreboar
 
   // A full report accounts for every stored prediction once: two for each edited case, one for
   // each case that was left alone, and the rest under their reasons.
-  claim if selection == Selection {} {
+  claim if is_full {
     totals = result.all_places.total
     2 * totals.edits.cases + totals.where_unedited.automatic.cases + result.unscored.total()
       == entries.sum(entry => entry.value.prediction_count(element))
@@ -182,7 +186,7 @@ pub fn gather(kept: Ledger, element: Element, selection: Selection) -> Scoreboar
     invariant board.reliability.counted
       == if element == :rain { board.all_places.total.counted } else { [] }
     invariant board.unscored.extends(Unscored {}, done)
-    invariant if selection == Selection {} {
+    invariant if is_full {
       done.sum(day => day.prediction_count()) == entries[..entries.size - _rest.size()].sum(
         entry => entry.value.prediction_count(element)
       )
@@ -190,8 +194,13 @@ pub fn gather(kept: Ledger, element: Element, selection: Selection) -> Scoreboar
 
     prove identical(kept.places.get(name), place)
     if selection.has_place(name) {
-      board.add_place(name, element, kept.settle(place, element), selection)
-      prove if selection == Selection {} {
+      board.add_place(
+        name,
+        element,
+        kept.settle(place, element, selection.allow_missing),
+        selection,
+      )
+      prove if is_full {
         selection.days_at(kept, name, element).sum(day => day.prediction_count())
           == place.prediction_count(element)
       }

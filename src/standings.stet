@@ -142,7 +142,7 @@ pub fn gather(
         entry,
         name,
         place,
-        kept.settle(place, element),
+        kept.settle(place, element, selection.allow_missing),
       )
     }
   }
@@ -159,7 +159,8 @@ pub fn gather(
 
     prove identical(kept.places.get(name), place)
     if selection.has_place(name) {
-      standings.add_all(question.entries_at(name, place, kept.settle(place, element)))
+      settled = kept.settle(place, element, selection.allow_missing)
+      standings.add_all(question.entries_at(name, place, settled))
     }
   }
 

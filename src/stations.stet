@@ -162,13 +162,20 @@ pub fn Station.dates(self, local: Zone) -> Set<Date> {
 }
 
 // Returns the element's value on each local day that's complete.
-pub fn Station.daily(self, element: Element, local: Zone) -> Map<Date, Value> {
-  claim every date, value in result { @observed(element, calendar.hours_of(date, local)) == value }
+pub fn Station.daily(
+  self,
+  element: Element,
+  local: Zone,
+  allow_missing: Allowance,
+) -> Map<Date, Value> {
+  claim every date, value in result {
+    @observed(element, calendar.hours_of(date, local), allow_missing) == value
+  }
 
   // No day that has a reading is overlooked.
   claim every hour, _ in @readings {
     date = calendar.date_of(hour, local)
-    result.get(date) == @observed(element, calendar.hours_of(date, local))
+    result.get(date) == @observed(element, calendar.hours_of(date, local), allow_missing)
   }
 
   dates = @dates(local)
@@ -177,10 +184,12 @@ pub fn Station.daily(self, element: Element, local: Zone) -> Map<Date, Value> {
     invariant every done in dates {
       _rest.has(done)
         or days.has(done)
-        or @observed(element, calendar.hours_of(done, local)) is none
+        or @observed(element, calendar.hours_of(done, local), allow_missing) is none
     }
 
-    if @observed(element, calendar.hours_of(date, local)) is some(value) { days[date] = value }
+    if @observed(element, calendar.hours_of(date, local), allow_missing) is some(value) {
+      days[date] = value
+    }
   }
 
   days
