@@ -1008,3 +1008,20 @@ test "each summary, report and verdict matches the model, as rows arrive in any 
     }
   })
 }
+
+test "each allowance matches the model, where stations drop a few hours a day" (seed: u64)
+    with scenarios {
+  scenarios.run(main, autostart: false, () => {
+    var rng = random.new(seed), world = model.random_world(edit rng)
+    world.observations.retain(_ => rng.below(12) > 0)
+    write_file("p.csv", model.places_file(Town.all, edit rng))
+    write_file("f.csv", world.forecasts_file(edit rng))
+    write_file("o.csv", world.observations_file(edit rng))
+    expect output_of("run ledger --places p.csv --forecasts f.csv --observations o.csv")
+      == model_output.summary(World {}, world)
+    for allow_missing in 0..=3 { expect_report_and_verdicts(world, Focus { allow_missing }) }
+
+    (town, day, ahead) = (Town.all[rng.below(3)], rng.between(2, 3), rng.below(3))
+    expect_report_and_verdicts(world, Focus { town, day, ahead, allow_missing: rng.between(1, 3) })
+  })
+}

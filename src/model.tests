@@ -133,16 +133,22 @@ pub fn World.observations_file(self, edit rng: random.Rng) -> Text {
 }
 
 // The model's values are all in hundredths.
-fn World.weather(self, town: Town, day: Int, element: Element) -> Int? {
+fn World.weather(self, town: Town, day: Int, element: Element, allow_missing: Int) -> Int? {
   (start, end) = (town.day_starts[day], town.day_starts[day + 1])
   that_day = @observations.filter(seen => start <= seen.hour < end and seen.station == town.station)
   var values = List<Int>()
   for hour in start..end {
     versions = that_day.filter(seen => seen.hour == hour)
-    latest = try versions.max_by(seen => seen.version)
-    values.push(if element == :rain { try latest.tenths_of_mm } else { 100 * (try latest.degrees) })
+    latest = versions.max_by(seen => seen.version) else continue
+    value = if element == :rain { latest.tenths_of_mm } else { latest.degrees.map(d => 100 * d) }
+    values.push(value else continue)
   }
 
+  lacking = end - start - values.size
+  if lacking > allow_missing { return none }
+
+  // Missing observations never count as dry weather.
+  if element == :rain and lacking > 0 and values.sum() < 2 { return none }
   match element {
     :high => values.max()
     :low => values.min()
@@ -233,9 +239,9 @@ fn World.outcome(self, town: Town, day: Int, element: Element, weather: [Int?]) 
 }
 
 // Has the same towns and days, in the same order, in every world.
-pub fn World.outcomes(self, element: Element) -> List<Outcome> {
+pub fn World.outcomes(self, element: Element, allow_missing: Int = 0) -> List<Outcome> {
   Town.all.flat_map(town => {
-    weather = List.filled_by(4, day => @weather(town, day, element))
+    weather = List.filled_by(4, day => @weather(town, day, element, allow_missing))
     [2, 3].map(day => @outcome(town, day, element, weather))
   })
 }

@@ -137,8 +137,13 @@ table title(element: Element) -> Str {
   :rain => "== Rain: Brier score (and bias, in percentage points)"
 }
 
-// What a report or a verdict is narrowed to.
-pub data Focus { town: Town? = none, day: Int? = none, ahead: Int? = none }
+// The options that a report and a verdict share.
+pub data Focus {
+  town: Town? = none,
+  day: Int? = none,
+  ahead: Int? = none,
+  allow_missing: Int? = none,
+}
 
 pub fn Focus.command(self, start: Str) -> Text {
   var line: Text = start
@@ -148,11 +153,12 @@ pub fn Focus.command(self, start: Str) -> Text {
   }
 
   if @ahead is some(days) { line.add(" --ahead {days}") }
+  if @allow_missing is some(hours) { line.add(" --allow-missing {hours}") }
   line
 }
 
 pub fn Focus.outcomes(self, world: World, element: Element) -> List<Outcome> {
-  var outcomes = world.outcomes(element)
+  var outcomes = world.outcomes(element, @allow_missing else 0)
   if @town is some(town) { outcomes.retain(o => o.town == town) }
   if @day is some(day) { outcomes.retain(o => o.day == day) }
   if @ahead is some(days) {

@@ -62,3 +62,20 @@ expect_line "Stored 0 new forecasts. Cases: 0 settled, 14 revised, 0 withdrawn."
 
 "$PROGRAM" report ledger --place P0 > out
 expect_line "10% 7/2499 0.3% - -"
+
+# An hour of a dry day is blanked at every station. Its 14 cases of each element are withdrawn.
+# Allowing for the gap brings back the temperatures, but not the rain.
+head -n 1 observations.csv > gaps.csv
+awk -v places="$places" 'BEGIN {
+  for (place = 0; place < places; place++) print "S" place ",2025-09-01T12:00:00Z,2025-10-01T00:00:00Z,,"
+}' >> gaps.csv
+"$PROGRAM" run ledger --observations gaps.csv | tr -d , > out
+expect_line "Stored 0 new forecasts. Cases: 0 settled 0 revised $((places * 42)) withdrawn."
+
+"$PROGRAM" report ledger --allow-missing 3 > out
+expect_line "(all) 3 $days 3.00 (-3.00) 3.00 (+3.00) 0.00 (+0.00) 0 0 tied"
+expect_line " $((places * 14)) awaiting a complete day of readings"
+
+"$PROGRAM" verdict ledger --allow-missing 3 > out
+expect_line "high (all) $((days * 7)) 52 +1.00 0.03 better"
+expect_line "rain (all) $((days * 7 - places * 14)) 52 +0.030 0.001 better"
