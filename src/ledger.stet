@@ -254,3 +254,41 @@ pub fn Ledger.settle(
     (date, cases.settle(automatic, day.edited.predictions(element), date, local, weather))
   })
 }
+
+// Raising the allowance never removes a case or changes its numbers.
+pub proof fn allowing_more_keeps_cases(
+  kept: Ledger,
+  place: Place,
+  element: Element,
+  fewer: Allowance,
+  more: Allowance,
+) {
+  require fewer <= more
+
+  claim if kept.settle(place, element, fewer) returns strict
+      and kept.settle(place, element, more) returns lenient {
+    strict.size == lenient.size and every at, (date, settlement) in strict {
+      lenient[at].0 == date and every case in settlement.cases { lenient[at].1.cases.has(case) }
+    }
+  }
+
+  if kept.settle(place, element, fewer) returns strict
+      and kept.settle(place, element, more) returns lenient {
+    if tzdata.load(place.site.zone_name) is some(local)
+        and kept.stations.get(place.site.station) is some(station) {
+      stations.allowing_more_keeps_days(station, element, local, fewer, more)
+      prove every at, day in place.days.entry_list() {
+        every case in strict[at].1.cases { lenient[at].1.cases.has(case) }
+      } by {
+        cases.more_weather_keeps_cases(
+          day.value.automatic.predictions(element),
+          day.value.edited.predictions(element),
+          day.key,
+          local,
+          station.daily(element, local, fewer),
+          station.daily(element, local, more),
+        )
+      }
+    }
+  }
+}

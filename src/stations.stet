@@ -172,6 +172,14 @@ pub fn Station.daily(
     @observed(element, calendar.hours_of(date, local), allow_missing) == value
   }
 
+  // It looks at the same days whatever the allowance is.
+  claim @dates(local) returns _
+  claim every date, _ in result { @dates(local).has(date) }
+  claim every date in @dates(local) {
+    @observed(element, calendar.hours_of(date, local), allow_missing) returns _
+      and result.get(date) == @observed(element, calendar.hours_of(date, local), allow_missing)
+  }
+
   // No day that has a reading is overlooked.
   claim every hour, _ in @readings {
     date = calendar.date_of(hour, local)
@@ -183,8 +191,9 @@ pub fn Station.daily(
   for date in dates {
     invariant every done in dates {
       _rest.has(done)
-        or days.has(done)
-        or @observed(element, calendar.hours_of(done, local), allow_missing) is none
+        or (@observed(element, calendar.hours_of(done, local), allow_missing) returns _
+          and (days.has(done)
+            or @observed(element, calendar.hours_of(done, local), allow_missing) is none))
     }
 
     if @observed(element, calendar.hours_of(date, local), allow_missing) is some(value) {
@@ -193,4 +202,40 @@ pub fn Station.daily(
   }
 
   days
+}
+
+proof fn allowing_more_keeps_value(
+  station: Station,
+  element: Element,
+  hours: [Hour],
+  fewer: Allowance,
+  more: Allowance,
+) {
+  require fewer <= more
+
+  claim if station.observed(element, hours, fewer) is some(value) {
+    station.observed(element, hours, more) == value
+  }
+}
+
+pub proof fn allowing_more_keeps_days(
+  station: Station,
+  element: Element,
+  local: Zone,
+  fewer: Allowance,
+  more: Allowance,
+) {
+  require fewer <= more
+
+  claim if station.daily(element, local, fewer) returns strict
+      and station.daily(element, local, more) returns lenient {
+    every date, value in strict { lenient.get(date) == value }
+  }
+
+  if station.daily(element, local, fewer) returns strict
+      and station.daily(element, local, more) returns lenient {
+    prove every date, value in strict { lenient.get(date) == value } by {
+      allowing_more_keeps_value(station, element, calendar.hours_of(date, local), fewer, more)
+    }
+  }
 }
