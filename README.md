@@ -14,7 +14,8 @@ the automatic forecast, and whether either beats repeating yesterday.
 - `run` adds any mix of files to the ledger, which it creates if need be, and says how many cases
   were settled, revised or withdrawn. Files can come in any order once their places are known, and
   can be loaded again. One bad row refuses the whole run, and its file and line are named.
-- `report` prints the scores. Narrow it with `--place`, `--ahead`, `--from` and `--to`.
+- `report` prints the scores. Narrow it with `--place`, `--ahead`, `--from` and `--to`. With
+  `--allow-missing N`, it also scores days that lack up to N hourly readings.
 - `verdict` says whose edits beat the automatic forecast by more than luck. It has the same options,
   and `--by`, which is `ahead` (the default), `place` or `forecaster`.
 - `days` lists a place's local days, with what was observed and what's still missing.
@@ -97,6 +98,25 @@ luck, so don't make much of one such row in a long table, or of one found by try
 For N cases in W weeks, the margin is 2.5 × √((W × Q − T²) / (W − 1)) / N, where T is the sum of the
 weeks' total gains, and Q the sum of their squares.
 
+## Missing hours
+
+A day is normally scored only when all its hours are in, so one dropped hour spoils both that day and
+every forecast that repeats it as yesterday. `report` and `verdict` can allow for up to 3:
+
+    tmp/hindsight verdict tmp/ledger --allow-missing 2
+
+A local day that lacks at most that many readings then counts as complete, and is scored from the
+ones that it has. Nothing is estimated. A reading is lacking if its row hasn't come or its cell is
+blank, and a blank only affects the elements that use that cell. The forecast day and its yesterday
+each get the whole allowance. It isn't stored, and `run` and `days` still go by whole days.
+
+- **A missing hour may have been the day's warmest or coldest,** so a high may be too low, or a low too
+  high, and a good forecast may be marked down.
+- **A day with a gap in its rain is never called dry.** It's scored as wet if the hours that are in
+  total 0.2 mm or more, and otherwise its rain still awaits a complete day. So the option adds wet days
+  and no dry ones, which makes rain look more common than it is and favors whoever states higher
+  chances. To judge rain, leave the option out.
+
 NOTES.md has the choices that were made where the spec is silent.
 
 ## What's proved and what's tested
@@ -110,9 +130,11 @@ verdict:
 - **Names.** An edit takes the first name that it's given, and another is refused. An automatic
   forecast takes none. A stored name never changes or goes. Naming a stored edit doesn't count as a
   new forecast, and changes no forecast, reading, station or zone.
-- **Weather.** A day has the hours that begin between its start and the next day's. It only has a
-  high, a low or rain if each hour has that reading, so a gap is never dry weather. The high and the
-  low are the extremes of its hours, and it's wet exactly when they total 0.2 mm or more.
+- **Weather.** A day has the hours that begin between its start and the next day's. It has a high
+  and a low exactly when it has a temperature and lacks no more than are allowed, and they're the
+  extremes of those that it has. It's wet exactly when it lacks no more rain readings than are allowed
+  and the rest total 0.2 mm or more. It's only dry if it lacks none, so a gap is never dry weather.
+- **Missing hours.** Raising the allowance never removes a settled case, or changes its numbers.
 - **Settling.** A place is settled in its own zone, by its own station. No prediction issued after
   its day began is scored, to the microsecond. Every other automatic prediction is scored once its
   day and its yesterday have been found complete, with the last timely edit made while it stood and
@@ -122,11 +144,12 @@ verdict:
   score for rain.
 - **Counting once.** Each case that the report's options select is counted once for its place and once
   for all places, under its own days ahead, and a chance of rain is counted for whoever stated it. In
-  a full report, every stored prediction is in one case or under one true reason for not being scored.
+  a full report, with any allowance, every stored prediction is in one case or under one true reason
+  for not being scored.
 - **The verdict.** It counts just the edited cases of the report with the same options, each once in
   its group and once for all, with its own gain and week. *Better*, *worse* and *too few* follow the
   rule above exactly. Nobody is *worse* without an edit that lost, or *better* without one that won.
- Only `run` writes files, by one update, and it never carries on past a file that it
+- **Saving.** Only `run` writes files, by one update, and it never carries on past a file that it
   couldn't read or a row that the ledger refused. A ledger's bytes read back as the same ledger.
 
 Also proved: the step that looks for a cut passes on a file's text only up to a line break, and leaves
@@ -143,7 +166,8 @@ Only tested:
   file then gives the same ledger. Files of all three kinds are cut at every byte.
 - What's printed: putting each total in its row and column, rounding, the run's summary and `days`.
   Whole reports and summaries are compared with a separate model, over several runs of shuffled and
-  repeated rows, with gaps, corrections, three zones, a shared station and a clock change.
+  repeated rows, with gaps, corrections, three zones, a shared station and a clock change. Reports and
+  verdicts are compared under each allowance too, and `run` and `days` are tested to allow no gaps.
 - The verdict's printed gains and margins, and its rows' order and labels. Whole tables are compared
   with a separate model on those runs, and on nine-week seasons. Also that a ledger from before names
   opens, and that the report and `days` print the same after its edit is named.
