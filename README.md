@@ -121,49 +121,53 @@ NOTES.md has the choices that were made where the spec is silent.
 
 ## What's proved and what's tested
 
-Proved, for all inputs, from what's handed to the ledger to the totals behind the report and the
-verdict:
-- **Storing.** A forecast is filed once, under its own place, date and source, and is only refused if
-  its place is unknown or it contradicts a stored forecast or name. Of a station's readings for an
-  hour, the one reported last stands. Neither disturbs another forecast or reading, and nor does
-  adding or amending a place.
+These rules are proved for all inputs. The proofs run from the values that are handed to the ledger to
+the totals behind the report and the verdict. Reading those values and printing the totals are only
+tested.
+- **Storing.** A forecast is filed once, under its own place, date and source. The ledger only refuses
+  it if its place is unknown, or it contradicts a stored forecast or name. Of a station's readings for
+  an hour, the one reported last stands. Storing a forecast, a reading or a place disturbs no other
+  forecast or reading.
 - **Names.** An edit takes the first name that it's given, and another is refused. An automatic
   forecast takes none. A stored name never changes or goes. Naming a stored edit doesn't count as a
   new forecast, and changes no forecast, reading, station or zone.
-- **Weather.** A day has the hours that begin between its start and the next day's. It has a high
-  and a low exactly when it has a temperature and lacks no more than are allowed, and they're the
-  extremes of those that it has. It's wet exactly when it lacks no more rain readings than are allowed
-  and the rest total 0.2 mm or more. It's only dry if it lacks none, so a gap is never dry weather.
-- **Missing hours.** Raising the allowance never removes a settled case, or changes its numbers.
+- **Weather.** A day has the hours that begin between its start and the next day's. It's complete
+  when it has a reading, and lacks no more than `--allow-missing` allows. Temperatures and rain are
+  counted apart. Only a complete day has weather. Its high and low are the extremes of the readings
+  that it has, and it's wet if their rain totals 0.2 mm or more. With less, it's dry if no hour's rain
+  is missing, and otherwise it's neither.
+- **Missing hours.** Raising `--allow-missing` never removes a case, or changes that case's numbers.
 - **Settling.** A place is settled in its own zone, by its own station. No prediction issued after
-  its day began is scored, to the microsecond. Every other automatic prediction is scored once its
-  day and its yesterday have been found complete, with the last timely edit made while it stood and
-  the right days ahead.
+  its day began is scored, to the microsecond. Every other automatic prediction is scored once the
+  weather of its day and of its yesterday has been found. Its case has the last timely edit made while
+  it stood, and the right days ahead.
 - **Shared cases.** Rivals that are scored together have their errors, biases, wins and losses totaled
   over the very same cases. *Helped* and *hurt* follow absolute error for temperatures, and the Brier
   score for rain.
 - **Counting once.** Each case that the report's options select is counted once for its place and once
-  for all places, under its own days ahead, and a chance of rain is counted for whoever stated it. In
-  a full report, with any allowance, every stored prediction is in one case or under one true reason
-  for not being scored.
+  for all places, under its own days ahead. A chance of rain is counted for whoever stated it. In a
+  report that isn't narrowed, every stored prediction is in one case, or under one true reason for not
+  being scored.
 - **The verdict.** It counts just the edited cases of the report with the same options, each once in
   its group and once for all, with its own gain and week. *Better*, *worse* and *too few* follow the
-  rule above exactly. Nobody is *worse* without an edit that lost, or *better* without one that won.
-- **Saving.** Only `run` writes files, by one update, and it never carries on past a file that it
-  couldn't read or a row that the ledger refused. A ledger's bytes read back as the same ledger.
+  rule under "The verdict" exactly. Nobody is *worse* without an edit that lost, or *better* without
+  one that won. How often luck beats the margin isn't proved. Where rain is rare and the weeks are few,
+  it can be far more than one row in twenty (see REVIEWS.md).
+- **Cut files.** The check for a cut refuses a file that has anything but white space after its last
+  line break. It accepts, in full, any UTF-8 text that ends with a line break.
+- **Saving.** Only `run` writes a file, and it saves at most once. A run fails if a file can't be read,
+  if the check for a cut refuses one, or if the ledger refuses a row. A ledger's bytes read back as the
+  same ledger.
 
-Also proved: the step that looks for a cut passes on a file's text only up to a line break, and leaves
-out nothing but white space. It takes in full any UTF-8 text that ends with one, and a run never
-carries on past a file that this step refused.
-
-The proofs are about calls that return, so they don't rule out a panic. They take the time zones'
-rules, and the claims of Stet's libraries, as given.
+The proofs don't rule out a crash. They take the time zones' rules, and the claims of Stet's libraries,
+as given.
 
 Only tested:
-- Reading the command line and the CSV, and handing each row's values to the ledger. That includes
-  that a blank isn't 0, that a run's rows of places agree, and that amending needs `--amend-places`.
-- That rows come only from that text, so a cut file is refused or stores only whole rows, and the whole
-  file then gives the same ledger. Files of all three kinds are cut at every byte.
+- Reading the command line and the CSV, and passing on each option and each row's values. That includes
+  that a blank isn't 0, that no gaps are allowed without `--allow-missing`, that a run's rows of places
+  agree, and that amending needs `--amend-places`.
+- That a cut file is either refused or stores only whole rows, and that loading the whole file then
+  gives the same ledger. Files of all three kinds are cut at every byte.
 - What's printed: putting each total in its row and column, rounding, the run's summary and `days`.
   Whole reports and summaries are compared with a separate model, over several runs of shuffled and
   repeated rows, with gaps, corrections, three zones, a shared station and a clock change. Reports and
@@ -174,8 +178,9 @@ Only tested:
 - That the verdict tells two places' cases apart where they're alike in every number and time.
 - That every complete day is found. That needs a zone's dates to agree with the starts of its days,
   which is tested for each zone through 2026.
-- That a run starts from the saved ledger, leaves a damaged one alone, and saves all or nothing
-  through refusals, kills, power cuts and disk faults. Also that two runs at once take turns.
+- That a run starts from the saved ledger and leaves a damaged one alone, and that a refused run saves
+  nothing and exits with 1. Also that a run saves all or nothing through kills, power cuts and disk
+  faults, and that two runs at once take turns.
 
 Checked at run time: the ranges of numbers, a reading's times, the ledger's checksum, the order of
 its stored forecasts, that each name belongs to a stored edit, and that each place has a known zone
