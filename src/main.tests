@@ -1025,3 +1025,96 @@ test "each allowance matches the model, where stations drop a few hours a day" (
     expect_report_and_verdicts(world, Focus { town, day, ahead, allow_missing: rng.between(1, 3) })
   })
 }
+
+// 1 to 6 June 2024 in Bergen. It rained on the 3rd, which lacks a row, and on the 5th. An hour's
+// rain is blank on the 4th.
+fn june_readings() -> Text {
+  var text: Text = observation_header
+  for day, (low, high) in [(8, 15), (9, 16), (10, 14), (7, 17), (11, 13), (8, 18)] {
+    for hour in -1..23 {
+      if (day, hour) == (2, 19) { continue }
+      end = at("2024-06-01T00:00:00Z") + 1h * (24 * day + hour)
+      degrees = if hour == 3 { low } else if hour == 13 { high } else { 12 }
+      rain = match (day, hour) {
+        (2, 8) | (4, 8) => "1.5"
+        (3, 19) => ""
+        else => "0"
+      }
+
+      text.add("FLO,{end},{end},{degrees},{rain}\n")
+    }
+  }
+
+  text
+}
+
+const june_forecasts = """
+  place,date,source,issued,high_c,low_c,rain_percent
+  Bergen,2024-06-03,automatic,2024-06-02T05:00:00Z,16,,30
+  Bergen,2024-06-03,edited,2024-06-02T07:00:00Z,15,,40
+  Bergen,2024-06-04,automatic,2024-06-03T05:00:00Z,15,,30
+  Bergen,2024-06-04,edited,2024-06-03T07:00:00Z,17,,40
+  Bergen,2024-06-05,automatic,2024-06-04T05:00:00Z,14,,30
+  Bergen,2024-06-05,edited,2024-06-04T07:00:00Z,15,,40
+  Bergen,2024-06-06,automatic,2024-06-03T05:00:00Z,16,,30
+  Bergen,2024-06-06,edited,2024-06-03T07:00:00Z,17,,40
+
+  """
+
+// Runs a scene that has a ledger of those days.
+fn with_june(scene: fn()) {
+  scenarios.run(main, autostart: false, () => {
+    write_file("places.csv", "place,station,zone\nBergen,FLO,Europe/Oslo\n")
+    write_file("forecasts.csv", june_forecasts)
+    write_file("readings.csv", june_readings())
+    expect output_of(
+      "run ledger --places places.csv --forecasts forecasts.csv --observations readings.csv"
+    ) == "Stored 8 new forecasts. Cases: 3 settled, 0 revised, 0 withdrawn.\n"
+
+    scene()
+  })
+}
+
+test "an allowance scores a day's temperatures, while its rain awaits every hour" with scenarios {
+  with_june(() => {
+    expect output_of("report ledger --allow-missing 3") == """
+      == High temperature: mean absolute error (and bias), in °C
+
+      Forecasts that were edited
+      place   ahead  cases        edited     automatic     yesterday  won  lost   edits
+      Bergen      1      3  1.00 (+1.00)  1.67 (+0.33)  1.00 (+0.33)    2     1  helped
+      Bergen      3      1  1.00 (-1.00)  2.00 (-2.00)  2.00 (-2.00)    1     0  helped
+      Bergen    all      4  1.00 (+0.50)  1.75 (-0.25)  1.25 (-0.25)    3     1  helped
+
+      == Low temperature: mean absolute error (and bias), in °C
+
+      No predictions.
+
+      == Rain: Brier score (and bias, in percentage points)
+
+      Forecasts that were edited
+      place   ahead  cases         edited      automatic      yesterday  won  lost  edits
+      Bergen      3      1  0.160 (+40.0)  0.090 (+30.0)  0.000  (+0.0)    0     1   hurt
+
+      How often each stated chance came true
+      chance      edited  automatic (same cases)  automatic (left alone)
+      30%              -              0/1   0.0%                       -
+      40%     0/1   0.0%                       -                       -
+
+      Predictions that aren't scored
+        4 awaiting a complete day of readings
+        2 awaiting the readings of the day before issue
+
+      """
+    expect output_of("verdict ledger --allow-missing 1") == """
+      element  ahead  cases  weeks    gain  margin  verdict
+      high     1          3      1   +0.67       -  too few
+      high     3          1      1   +1.00       -  too few
+      high     (all)      4      1   +0.75       -  too few
+      low      (all)      0      0       -       -  too few
+      rain     3          1      1  -0.070       -  too few
+      rain     (all)      1      1  -0.070       -  too few
+
+      """
+  })
+}
