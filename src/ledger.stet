@@ -292,3 +292,11 @@ pub proof fn allowing_more_keeps_cases(
     }
   }
 }
+
+// The allowance changes nothing about rain: no case, and no count of what's awaited.
+pub proof fn rain_ignores_allowance(kept: Ledger, place: Place, allow_missing: Allowance) {
+  claim if kept.settle(place, :rain, 0) returns strict
+      and kept.settle(place, :rain, allow_missing) returns lenient {
+    lenient == strict
+  }
+}

@@ -1026,6 +1026,29 @@ test "each allowance matches the model, where stations drop a few hours a day" (
   })
 }
 
+// What the report and the verdict print about rain, which comes last in each.
+fn rain_answers(focus: Focus) -> List<List<Text>> {
+  ["report ledger", "verdict ledger --by place"].map(command => {
+    lines = model_output.squeezed(output_of(focus.command(command)))
+    first = lines.find_where(line => line.starts_with("== Rain") or line.starts_with("rain "))
+      else panic("rain is always shown")
+    copy lines[first..]
+  })
+}
+
+test "no answer about rain depends on the allowance" (seed: u64) with scenarios {
+  scenarios.run(main, autostart: false, () => {
+    var rng = random.new(seed), world = model.random_world(edit rng)
+    world.observations.retain(_ => rng.below(40) > 0)
+    write_file("p.csv", model.places_file(Town.all, edit rng))
+    write_file("f.csv", world.forecasts_file(edit rng))
+    write_file("o.csv", world.observations_file(edit rng))
+    _ = output_of("run ledger --places p.csv --forecasts f.csv --observations o.csv")
+    strict = rain_answers(Focus {})
+    for allow_missing in 0..=3 { expect rain_answers(Focus { allow_missing }) == strict }
+  })
+}
+
 // 1 to 6 June 2024 in Bergen. It rained on the 3rd, which lacks a row, and on the 5th. An hour's
 // rain is blank on the 4th.
 fn june_readings() -> Text {
