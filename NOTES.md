@@ -1,13 +1,7 @@
 # Notes
 
 ## Open questions about the spec
-- **Should `--allow-missing` score rain on a day with a gap?** Its ticket scores such a day from the
-  readings that it has, but SPEC.md says that missing observations never count as dry weather. They
-  clash where those readings total under 0.2 mm, so there rule 2 is kept and the rain isn't scored.
-  Where they total 0.2 mm or more, the day is wet whatever is missing, and is scored as the ticket asks.
-  So the option adds wet days and no dry ones, and rain looks more common than it is, which favors
-  whoever states higher chances. The owner could instead keep the option to temperatures, or give up
-  rule 2 under it.
+None.
 
 ## Rules that must always hold
 1. A forecast issued after its day began is never scored.
@@ -26,6 +20,7 @@
 12. A day is never scored if it lacks more readings than `--allow-missing` gives, or has none. Without
     the option, or with 0, it needs them all.
 13. Raising `--allow-missing` never removes a case or changes its numbers.
+14. No answer about rain depends on `--allow-missing`.
 
 ## Other rules
 - An edit's rival is the latest automatic forecast issued at or before it, which is the one that the
@@ -43,11 +38,10 @@
   belongs to the day that it closes.
 - An hour belongs to the local day in which it begins. So where midnight isn't on a UTC hour, as in
   India, a day is observed from 00:30 to 00:30.
-- Rain is at least 0.2 mm in the local day. A day with more gaps than are allowed isn't scored even if
-  it rained in the other hours.
-- Rain that rule 2 holds back is counted as awaiting its day, or its yesterday, like any other gap.
-- An hour that hasn't ended yet is lacking like any other, so `--allow-missing` can score a day up to
-  3 hours before it's over.
+- Rain is at least 0.2 mm in the local day. A day with a gap in its rain isn't scored even if it
+  rained in the other hours.
+- An hour that hasn't ended yet is lacking like any other, so `--allow-missing` can score a day's high
+  and low up to 3 hours before it's over.
 - A blank in a correction takes the value away, and withdraws the cases that needed it.
 - A stored forecast can't be changed: different numbers with the same place, date, source and issue
   time are refused. So is a reading that differs from the standing one and has its `reported` time.

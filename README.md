@@ -15,7 +15,7 @@ the automatic forecast, and whether either beats repeating yesterday.
   were settled, revised or withdrawn. Files can come in any order once their places are known, and
   can be loaded again. One bad row refuses the whole run, and its file and line are named.
 - `report` prints the scores. Narrow it with `--place`, `--ahead`, `--from` and `--to`. With
-  `--allow-missing N`, it also scores days that lack up to N hourly readings.
+  `--allow-missing N`, it also scores the highs and lows of days that lack up to N hourly temperatures.
 - `verdict` says whose edits beat the automatic forecast by more than luck. It has the same options,
   and `--by`, which is `ahead` (the default), `place` or `forecaster`.
 - `days` lists a place's local days, with what was observed and what's still missing.
@@ -101,21 +101,21 @@ weeks' total gains, and Q the sum of their squares.
 ## Missing hours
 
 A day is normally scored only when all its hours are in, so one dropped hour spoils both that day and
-every forecast that repeats it as yesterday. `report` and `verdict` can allow for up to 3:
+every forecast that repeats it as yesterday. `report` and `verdict` can allow for up to 3 missing
+temperatures:
 
     tmp/hindsight verdict tmp/ledger --allow-missing 2
 
-A local day that lacks at most that many readings then counts as complete, and is scored from the
-ones that it has. Nothing is estimated. A reading is lacking if its row hasn't come or its cell is
-blank, and a blank only affects the elements that use that cell. The forecast day and its yesterday
-each get the whole allowance. It isn't stored, and `run` and `days` still go by whole days.
+A local day that lacks at most that many then has its high and low scored from the ones that it has.
+Nothing is estimated. A reading is lacking if its row hasn't come or its cell is blank, and a blank
+only affects the elements that use that cell. The forecast day and its yesterday each get the whole
+allowance. It isn't stored, and `run` and `days` still go by whole days.
 
 - **A missing hour may have been the day's warmest or coldest,** so a high may be too low, or a low too
   high, and a good forecast may be marked down.
-- **A day with a gap in its rain is never called dry.** It's scored as wet if the hours that are in
-  total 0.2 mm or more, and otherwise its rain still awaits a complete day. So the option adds wet days
-  and no dry ones, which makes rain look more common than it is and favors whoever states higher
-  chances. To judge rain, leave the option out.
+- **The option does nothing for rain,** which needs every hour's rain on the forecast day and on its
+  yesterday, even if the other hours were wet. A day with a gap can never be shown to be dry, so
+  scoring the wet ones would make rain look more common than it is.
 
 NOTES.md has the choices that were made where the spec is silent.
 
@@ -131,12 +131,12 @@ tested.
 - **Names.** An edit takes the first name that it's given, and another is refused. An automatic
   forecast takes none. A stored name never changes or goes. Naming a stored edit doesn't count as a
   new forecast, and changes no forecast, reading, station or zone.
-- **Weather.** A day has the hours that begin between its start and the next day's. It's complete
-  when it has a reading, and lacks no more than `--allow-missing` allows. Temperatures and rain are
-  counted apart. Only a complete day has weather. Its high and low are the extremes of the readings
-  that it has, and it's wet if their rain totals 0.2 mm or more. With less, it's dry if no hour's rain
-  is missing, and otherwise it's neither.
+- **Weather.** A day has the hours that begin between its start and the next day's. It has a high and a
+  low just when it has a temperature, and lacks no more than `--allow-missing` allows. They're the
+  extremes of those that it has. It's wet or dry just when every hour's rain is in, and wet if that
+  totals 0.2 mm or more.
 - **Missing hours.** Raising `--allow-missing` never removes a case, or changes that case's numbers.
+  It changes no case of rain, and no count of the rain that's awaited.
 - **Settling.** A place is settled in its own zone, by its own station. No prediction issued after
   its day began is scored, to the microsecond. Every other automatic prediction is scored once the
   weather of its day and of its yesterday has been found. Its case has the last timely edit made while

@@ -232,3 +232,17 @@ pub proof fn more_weather_keeps_cases(
     settle(automatic, edits, date, local, more).cases.has(case)
   }
 }
+
+pub proof fn same_weather_settles_alike(
+  automatic: [Prediction],
+  edits: [Prediction],
+  date: Date,
+  local: Zone,
+  one: Map<Date, Value>,
+  other: Map<Date, Value>,
+) {
+  require in_issue_order(automatic) and in_issue_order(edits)
+  require every day: Date { other.get(day) == one.get(day) }
+
+  claim settle(automatic, edits, date, local, other) == settle(automatic, edits, date, local, one)
+}

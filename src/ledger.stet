@@ -299,4 +299,22 @@ pub proof fn rain_ignores_allowance(kept: Ledger, place: Place, allow_missing: A
       and kept.settle(place, :rain, allow_missing) returns lenient {
     lenient == strict
   }
+
+  if kept.settle(place, :rain, 0) returns strict
+      and kept.settle(place, :rain, allow_missing) returns lenient {
+    if tzdata.load(place.site.zone_name) is some(local)
+        and kept.stations.get(place.site.station) is some(station) {
+      stations.rain_days_ignore_allowance(station, local, allow_missing)
+      prove every at, day in place.days.entry_list() { lenient[at] == strict[at] } by {
+        cases.same_weather_settles_alike(
+          day.value.automatic.predictions(:rain),
+          day.value.edited.predictions(:rain),
+          day.key,
+          local,
+          station.daily(:rain, local, 0),
+          station.daily(:rain, local, allow_missing),
+        )
+      }
+    }
+  }
 }

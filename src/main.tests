@@ -935,7 +935,7 @@ test "only the report and the verdict allow missing hours, and only 0 to 3" with
   })
 }
 
-test "rain with a gap is scored once it's known to have fallen, and never as dry" with scenarios {
+test "rain awaits a gap in its day or its yesterday, even if other hours were wet" with scenarios {
   with_ledger(() => {
     (day, reason, scores) = each(
       ("2020-01-10", "a complete day of readings", "0.490 (-70.0)  1.000 (-100.0)"),
@@ -949,8 +949,14 @@ test "rain with a gap is scored once it's known to have fallen, and never as dry
 
     write_file("shower.csv", "{observation_header}ENGM,{day}T13:00:00Z,{correction},0.2\n")
     _ = output_of("run ledger --observations shower.csv")
+    for option in ["", " --allow-missing 1"] {
+      expect output_of("report ledger{option}")
+        .ends_with("points)\n\nPredictions that aren't scored\n  2 awaiting {reason}\n")
+    }
+
+    write_file("filled.csv", "{observation_header}ENGM,{day}T12:00:00Z,2020-01-13T00:00:00Z,2,0\n")
+    _ = output_of("run ledger --observations filled.csv")
     expect output_of("report ledger --allow-missing 1").contains(scores)
-    expect output_of("report ledger").ends_with("  2 awaiting {reason}\n")
   })
 }
 

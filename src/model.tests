@@ -147,8 +147,8 @@ fn World.weather(self, town: Town, day: Int, element: Element, allow_missing: In
   lacking = end - start - values.size
   if lacking > allow_missing { return none }
 
-  // Missing observations never count as dry weather.
-  if element == :rain and lacking > 0 and values.sum() < 2 { return none }
+  // The allowance is only for temperatures.
+  if element == :rain and lacking > 0 { return none }
   match element {
     :high => values.max()
     :low => values.min()

@@ -12,7 +12,7 @@ pub data Selection {
   ahead: Size? = none,  // score only what was issued this many days ahead
   from: Date? = none,   // only this local date and later ones
   to: Date? = none,     // only this local date and earlier ones
-  // score a day that lacks up to N hourly readings, but never as dry
+  // score the high and low of a day that lacks up to N hourly temperatures
   allow_missing: Allowance = 0,
 } where not (from is some(first) and to is some(last) and first > last), "--from is after --to"
 

@@ -10,7 +10,7 @@ pub type Millimeters = Decimal(3)
 // The range is wider than the world's record, and leaves out codes for "missing" such as 999.
 pub type HourlyRain = Millimeters where 0 <= it <= 500, "must be from 0 to 500 millimeters"
 
-// How many of a day's hourly readings may be lacking.
+// How many of a day's hourly temperatures may be lacking.
 pub type Allowance = Int where 0 <= it <= 3
 
 const least_rain_of_a_wet_day: Millimeters = 0.2
@@ -78,17 +78,6 @@ pub fn Station.rainfall(self, hours: [Hour]) -> Millimeters? {
   total
 }
 
-// The hours that are in can show that a day was wet, but it takes all of them to show it was dry.
-fn Station.wet_or_dry(self, hours: [Hour], allow_missing: Allowance) -> Value? {
-  var total: Millimeters = 0, missing = 0
-  for hour in hours {
-    if @rain(hour) is some(amount) { total += amount } else { missing += 1 }
-  }
-
-  if missing > allow_missing { return none }
-  if total >= least_rain_of_a_wet_day { wet } else if missing == 0 { dry } else { none }
-}
-
 // Returns the element's value on the day that has these hours, or none if the day is incomplete.
 pub fn Station.observed(
   self,
@@ -96,21 +85,17 @@ pub fn Station.observed(
   hours: [Hour],
   allow_missing: Allowance = 0,
 ) -> Value? {
-  spec lacking = if element == :rain {
-    hours.count(hour => @rain(hour) is none)
-  } else {
-    hours.count(hour => @temperature(hour) is none)
+  spec lacking = hours.count(hour => @temperature(hour) is none)
+
+  // A temperature is settled when the day has one and lacks no more than are allowed, and not
+  // before.
+  claim if element != :rain {
+    (result is not none) == (lacking < hours.size and lacking <= allow_missing)
   }
 
-  // A day is settled when it has a reading and lacks no more than are allowed, and not before. But
-  // rain with a gap also has to be known to have fallen.
-  claim (result is not none)
-    == (lacking < hours.size
-      and lacking <= allow_missing
-      and (element != :rain or lacking == 0 or hours.sum(hour => @rain(hour) else 0) >= 0.2))
-
-  // With no allowance, that's when all its hours are in.
-  claim if allow_missing == 0 {
+  // With no allowance, that's when all its hours are in. Rain always needs them all, since a day
+  // with a gap can be shown wet but never dry, and scoring just the wet ones would skew the scores.
+  claim if allow_missing == 0 or element == :rain {
     (result is not none)
       == (hours.size > 0 and every hour in hours {
         if element == :rain { @rain(hour) is not none } else { @temperature(hour) is not none }
@@ -150,7 +135,7 @@ pub fn Station.observed(
   match element {
     :high => (try @temperatures(hours, allow_missing)).max()
     :low => (try @temperatures(hours, allow_missing)).min()
-    :rain => @wet_or_dry(hours, allow_missing)
+    :rain => if (try @rainfall(hours)) >= least_rain_of_a_wet_day { wet } else { dry }
   }
 }
 
@@ -237,5 +222,12 @@ pub proof fn allowing_more_keeps_days(
     prove every date, value in strict { lenient.get(date) == value } by {
       allowing_more_keeps_value(station, element, calendar.hours_of(date, local), fewer, more)
     }
+  }
+}
+
+pub proof fn rain_days_ignore_allowance(station: Station, local: Zone, allow_missing: Allowance) {
+  claim if station.daily(:rain, local, 0) returns strict
+      and station.daily(:rain, local, allow_missing) returns lenient {
+    every date: Date { lenient.get(date) == strict.get(date) }
   }
 }

@@ -48,11 +48,12 @@ test "absent rows and blank cells share the allowance, wherever they fall in a d
   }
 
   degrees = hours.filter(hour => not lacking.has(hour)).map(hour => Value(hour + 1))
-  expect Element.all.map(element => station.observed(element, hours, allow_missing))
-    == if gaps <= allow_missing { [degrees.last(), degrees.first(), wet] } else { [none; 3] }
+  expect [Element.high, :low].map(element => station.observed(element, hours, allow_missing))
+    == if gaps <= allow_missing { [degrees.last(), degrees.first()] } else { [none; 2] }
+  expect station.observed(:rain, hours, allow_missing) == if gaps == 0 { wet } else { none }
 }
 
-test "a gap that's allowed leaves a wet day wet, but never makes a day dry" {
+test "a gap that's allowed leaves a day neither dry nor wet" {
   var station = Station()
   allow_missing = each(1..4)
   station.record(0, reading_at(0, 1, each(0, 0.199)))
@@ -62,7 +63,8 @@ test "a gap that's allowed leaves a wet day wet, but never makes a day dry" {
   expect station.observed(:low, [0, 1], allow_missing) == 1
 
   station.record(0, reading_at(1, 1, 0.2))
-  expect station.observed(:rain, [0, 1], allow_missing) == wet
+  expect station.observed(:rain, [0], allow_missing) == wet
+  expect station.observed(:rain, [0, 1], allow_missing) is none
 }
 
 test "a correction stands when the original is loaded again" {
