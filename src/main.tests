@@ -1147,3 +1147,56 @@ test "an allowance scores a day's temperatures, while its rain awaits every hour
       """
   })
 }
+
+const noted_header = "place,date,source,issued,note,high_c,low_c,rain_percent\n"
+const noted_forecast = "Bergen,2024-06-04,automatic,2024-06-03T11:00:00Z,front,16,8,20\n"
+
+fn ditto(file: Str, line: Int) -> CommandResult {
+  refusal("{file}: line {line}: a quote isn't closed on its line, and may be a ditto mark")
+}
+
+test "ditto marks refuse a run, so that they neither mix two rows nor lose one" with scenarios {
+  with_june(() => {
+    saved = read_file_bytes("ledger")
+    write_file(
+      "ditto.csv",
+      noted_header
+        + noted_forecast
+        + "Bergen,2024-06-05,automatic,2024-06-03T11:00:00Z,\",14,10,80\n"
+        + "Bergen,2024-06-06,automatic,2024-06-03T11:00:00Z,\",19,9,10\n",
+    )
+    expect run_command("run ledger --forecasts ditto.csv") == ditto("ditto.csv", line: 3)
+
+    write_file(
+      "checked.csv",
+      "station,hour_ending,reported,temp_c,rain_mm,note\r\n"
+        + "FLO,2024-06-06T10:00:00Z,2024-06-07T09:00:00Z,12,0,gauge checked\r\n"
+        + "FLO,2024-06-06T11:00:00Z,2024-06-07T09:00:00Z,12,0,\" \r\n"
+        + "FLO,2024-06-06T12:00:00Z,2024-06-07T09:00:00Z,12,0.8,\"\r\n",
+    )
+    expect run_command("run ledger --observations checked.csv") == ditto("checked.csv", line: 3)
+    expect read_file_bytes("ledger") == saved
+  })
+}
+
+test "other quoted notes load, even over several lines" with scenarios {
+  with_june(() => {
+    write_file(
+      "mended.csv",
+      noted_header
+        + noted_forecast.replace("front", "\"A front,\nthen \"\"clearing\"\", slowly\"")
+        + "Bergen,2024-06-05,automatic,2024-06-03T11:00:00Z,\"\"\"\",12,12,80\n"
+        + "Bergen,2024-06-06,automatic,2024-06-03T11:00:00Z,\", later\",19,9,10\n"
+        + "Bergen,2024-06-06,edited,2024-06-03T12:00:00Z,,18,9,\n"
+        + "Bergen,2024-06-05,edited,2024-06-03T12:00:00Z,,11,,\n",
+    )
+    write_file(
+      "late.csv",
+      observation_header
+        + "FLO,2024-06-03T19:00:00Z,2024-06-07T13:00:00Z,12,0\n"
+        + "FLO,2024-06-04T19:00:00Z,2024-06-08T13:00:00Z,12,0\n",
+    )
+    expect output_of("run ledger --forecasts mended.csv --observations late.csv")
+      == "Stored 5 new forecasts. Cases: 14 settled, 0 revised, 0 withdrawn.\n"
+  })
+}
