@@ -21,6 +21,7 @@ None.
     the option, or with 0, it needs them all.
 13. Raising `--allow-missing` never removes a case or changes its numbers.
 14. No answer about rain depends on `--allow-missing`.
+15. Ditto marks never lose a row or mix two rows' numbers, within the limit that README.md gives.
 
 ## Other rules
 - An edit's rival is the latest automatic forecast issued at or before it, which is the one that the

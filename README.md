@@ -47,6 +47,12 @@ the run is refused, since the file may have been cut short, and 70 that's cut to
 file is whole, add a line break. A cut exactly between two rows isn't noticed, and loading the whole
 file then adds the rest.
 
+Don't use `"` as a ditto mark, since CSV would read everything up to the next one as a single cell. A
+run is refused if a quoted cell doesn't close on the line where it opens, and its opening quote is
+followed by a comma or the line's end, with at most spaces or tabs between. So a note of several lines
+can't begin with a comma or a line break. Any other quote is read as CSV has it. That includes a mark
+with text after it, such as `" too`, and one that a later quote on its own line closes.
+
 ## The report
 
     == High temperature: mean absolute error (and bias), in °C
@@ -168,6 +174,8 @@ Only tested:
   agree, and that amending needs `--amend-places`.
 - That a cut file is either refused or stores only whole rows, and that loading the whole file then
   gives the same ledger. Files of all three kinds are cut at every byte.
+- That ditto marks refuse a run and lose no row, and that other quoted notes load. Both are drawn at
+  random, in every column.
 - What's printed: putting each total in its row and column, rounding, the run's summary and `days`.
   Whole reports and summaries are compared with a separate model, over several runs of shuffled and
   repeated rows, with gaps, corrections, three zones, a shared station and a clock change. Reports and

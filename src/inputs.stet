@@ -104,19 +104,41 @@ fn decode<Row: csv.Csv + Owned>(reader: csv.LineReader) -> Row {
   }
 }
 
+const padding = ascii_set(" \t")
+
+// Takes a line that ends inside a quoted cell. Returns whether that cell opened on this line with a
+// quote that could be a whole cell, as a ditto mark is. Read as CSV, it would swallow the next row.
+fn opens_like_ditto(line: Str) -> Bool {
+  // A cell's own quotes are doubled, so the one that opened it is the last that isn't.
+  var unread = line
+  while unread.find_last('"') is some(at) {
+    if not line[..at].ends_with("\"") {
+      rest = line[line.skip(at + 1, padding)..]
+      return rest.starts_with(",") or rest is "\n" | "\r\n"
+    }
+
+    unread = line[..at - 1]
+  }
+
+  false
+}
+
 fn each_row<Row: csv.Csv + Owned>(contents: [u8], handle: fn(Row, Int) fails BadInput) {
   var reader = csv.named_line_reader_with(csv.Options {
     header_rules: csv.HeaderRules { duplicate_names: :first },
     max_row_bytes: system.no_limit,
   })
 
-  for line in whole_lines(contents).trim_prefix("\u{feff}").split_inclusive('\n') {
+  for index, line in whole_lines(contents).trim_prefix("\u{feff}").split_inclusive('\n') {
     had_headings = not reader.names.is_empty()
 
     // The reader counts an empty line and skips it, but would take spaces for a row.
     match reader.add_line(if line.is_blank() and not reader.is_mid_row() { "" } else { line }) {
       :row => if not reader.row.all(cell => cell.is_blank()) {
         handle(decode<Row>(reader), reader.line)
+      }
+      :need_input if reader.is_mid_row() => if opens_like_ditto(line) {
+        fail bad_line(index + 1, "a quote isn't closed on its line, and may be a ditto mark")
       }
       :need_input => if not had_headings and not reader.names.is_empty() {
         check_headings<Row>(reader.names, reader.line)

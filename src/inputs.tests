@@ -230,7 +230,7 @@ fn forecaster_after(rows: Str) -> Name? {
 }
 
 test "a forecaster's name is trimmed, and a blank gives none" {
-  blank = each("", " \t", "\"\n\"", "\u{a0}")
+  blank = each("", " \t", "\"\u{a0}\n\"", "\u{a0}")
   expect forecaster_after("{one_edit},{blank}") is none
   expect forecaster_after("{one_edit},{blank}\n{one_edit}, Ann Li \n{one_edit},Ann Li") == "Ann Li"
   expect forecaster_after("{one_edit},Ann\n{one_edit},{blank}") == "Ann"
@@ -240,6 +240,12 @@ test "a name on an automatic row is ignored, even if an edit has the same issue 
   automatic = one_edit.replace("edited", "automatic")
   expect forecaster_after("{one_edit},\n{automatic},model\n{automatic},other model") is none
   expect forecaster_after("{automatic},model\n{one_edit},Ann\n{automatic},model") == "Ann"
+}
+
+test "a name that starts with a line break can't be told from two ditto marks" {
+  expect forecaster_after("{one_edit},\"\n\"") fails BadInput {
+    message: "line 2: a quote isn't closed on its line, and may be a ditto mark",
+  }
 }
 
 test "another name for an edit is refused with its line" {
