@@ -1200,3 +1200,53 @@ test "other quoted notes load, even over several lines" with scenarios {
       == "Stored 5 new forecasts. Cases: 14 settled, 0 revised, 0 withdrawn.\n"
   })
 }
+
+fn below_its_low(file: Str, line: Int) -> CommandResult {
+  refusal("{file}: line {line}: its high is below its low")
+}
+
+test "a high below its low isn't stored, so the mended row loads" with scenarios {
+  with_june(() => {
+    saved = read_file_bytes("ledger")
+    start = "{noted_header}{noted_forecast}Bergen,2024-06-06,edited,2024-06-03T12:00:00Z,"
+    write_file("swapped.csv", "{start},9,18,\n")
+    expect run_command("run ledger --forecasts swapped.csv")
+      == below_its_low("swapped.csv", line: 3)
+    expect read_file_bytes("ledger") == saved
+
+    write_file("mended.csv", "{start},18,9,\n")
+    expect output_of("run ledger --forecasts mended.csv").starts_with("Stored 2 new forecasts.")
+  })
+}
+
+// The automatic forecast of `with_ledger`, and an edit with a high of 4 and a low of 9.5, as they
+// were saved before that was refused.
+const ledger_with_high_below_low =
+  "822c2f9a4762444f736c6f831b24f049dfd962195f47823f421df481050ea104d0252084c38f46ca0019f401"
+    + "1e00182bb8ae9b05181e81050ea104d0252084c38f46ca19b6031990011e00bcbe8eaf9b05e06082c482b5d6"
+    + "44454e474d4b4575726f70652f4f736c6f6244454e474d813b9f60e8a72942"
+
+test "a stored high below its low is still scored, and can be loaded again" with scenarios {
+  with_ledger(() => {
+    write_file("ledger", codec.from_hex(ledger_with_high_below_low) else panic("it's hex"))
+    start = "Oslo,2020-01-10,edited,2020-01-09T07:00:00Z"
+    write_file("again.csv", "{named_header}{start},4,9.5,,\n{start},4,9.5,,Ann\n")
+    expect run_command("run ledger --forecasts again.csv --observations weather.csv")
+      == summary_of("3 settled, 0 revised, 0 withdrawn")
+    expect output_of("verdict ledger --by forecaster") == """
+      element  forecaster  cases  weeks   gain  margin  verdict
+      high     Ann             1      1  +1.00       -  too few
+      high     (all)           1      1  +1.00       -  too few
+      low      Ann             1      1  -5.50       -  too few
+      low      (all)           1      1  -5.50       -  too few
+      rain     (all)           0      0      -       -  too few
+
+      """
+
+    // It still can't be changed, whichever way round the new numbers are.
+    write_file("changed.csv", "{named_header}{start},{each("9.5,4", "3,9.5")},,\n")
+    expect run_command("run ledger --forecasts changed.csv") == refusal(
+      "changed.csv: line 2: a different forecast has the same place, date, source and issue time"
+    )
+  })
+}
