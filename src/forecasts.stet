@@ -17,6 +17,14 @@ pub type Series { pub readonly forecasts: List<Forecast> }
   // They're in order of issue, and none is there twice.
   claim every i in 1..@forecasts.size { @forecasts[i - 1].issued < @forecasts[i].issued }
 
+  // No high below its low gets in. An older ledger may hold one already.
+  claim every method {
+    every stored in @forecasts {
+      (old @forecasts).has(stored)
+        or if stored.high is some(high) and stored.low is some(low) { high >= low }
+    }
+  }
+
 pub Series is Bytes
 
 pub fn Series.new() -> Series { Series { forecasts: [] } }

@@ -264,3 +264,16 @@ test "two forecaster columns refuse a file of forecasts, and no other kind" {
     message: "line 1: two columns have the same name",
   }
 }
+
+test "a forecast is refused just when its own high is below its own low" {
+  degrees: [Value?; 5] = [none, -0.01, 0, 0.01, 9.5]
+  (high, low) = (each(degrees), each(degrees))
+  (source, issued) = (each("automatic", "edited"), each("09T06", "10T06"))
+  cells = [high, low].map(value => if value is some(given) { "{given}" } else { "" }).join(",")
+  start = "Oslo,2026-01-10,{source},2026-01"
+
+  // The row between the others has a high below one's low, and a low above the other's high.
+  expect forecast_refusal(
+    "{start}-08T06:00:00Z,30,20,\n{start}-{issued}:00:00Z,{cells},\n{start}-08T07:00:00Z,-20,-30,"
+  ) == if (high else 65) < (low else -95) { "line 3: its high is below its low" } else { "" }
+}
