@@ -22,6 +22,7 @@ None.
 13. Raising `--allow-missing` never removes a case or changes its numbers.
 14. No answer about rain depends on `--allow-missing`.
 15. Ditto marks never lose a row or mix two rows' numbers, within the limit that README.md gives.
+16. No new forecast is stored with a high below its low, and every existing ledger still opens.
 
 ## Other rules
 - An edit's rival is the latest automatic forecast issued at or before it, which is the one that the
@@ -52,6 +53,8 @@ None.
 - An edit is known by its place, date and issue time, and has at most one forecaster. That holds even
   if it's never scored. A misspelled name can only be mended by building a new ledger.
 - A row that differs from a stored edit in both its numbers and its name is refused for its numbers.
+- A row that differs from a stored forecast is refused for that, even if its high is below its low.
+- A high may equal its low, and is never compared with another row's. A late forecast is checked too.
 - A forecasts file with two `forecaster` columns is refused. A cell there that has only white space,
   of any kind, gives no name.
 - A case whose scored edit has no name is `(unnamed)`, even if an edit that it replaced has one.

@@ -37,6 +37,9 @@ an offset, as in `2026-11-02T05:00:00Z`.
 A blank number wasn't predicted, or wasn't observed. To correct an hour, send its whole row again
 with a later `reported` time. To mend a place's station or zone, add `--amend-places`.
 
+A new forecast is refused if its high is below the low in its own row. One that an older version stored
+is still scored, and can be loaded again.
+
 `forecaster` names who made an edit, and is ignored on automatic rows. An edit that was stored without
 a name, as in an older ledger, takes one when it's loaded again with it. That name then stays, and a
 run that gives the edit a different one is refused. Once this version has saved a ledger, versions
@@ -130,10 +133,10 @@ NOTES.md has the choices that were made where the spec is silent.
 These rules are proved for all inputs. The proofs run from the values that are handed to the ledger to
 the totals behind the report and the verdict. Reading those values and printing the totals are only
 tested.
-- **Storing.** A forecast is filed once, under its own place, date and source. The ledger only refuses
-  it if its place is unknown, or it contradicts a stored forecast or name. Of a station's readings for
-  an hour, the one reported last stands. Storing a forecast, a reading or a place disturbs no other
-  forecast or reading.
+- **Storing.** A forecast is filed once, under its own place, date and source. The ledger refuses it
+  just when its place is unknown, it contradicts a stored forecast or name, or it's new and has a high
+  below its low. Of a station's readings for an hour, the one reported last stands. Storing a forecast,
+  a reading or a place disturbs no other forecast or reading.
 - **Names.** An edit takes the first name that it's given, and another is refused. An automatic
   forecast takes none. A stored name never changes or goes. Naming a stored edit doesn't count as a
   new forecast, and changes no forecast, reading, station or zone.

@@ -12,6 +12,8 @@ pub data Prediction { issued: Moment, value: Value }
 // Two forecasts from one source differ, and were issued at the same time.
 pub data ConflictingForecast {}
 
+pub data HighBelowLow {}
+
 // One source's forecasts.
 pub type Series { pub readonly forecasts: List<Forecast> }
   // They're in order of issue, and none is there twice.
@@ -36,10 +38,15 @@ pub fn Series.add(edit self, forecast: Forecast) -> Bool {
   claim if succeeds { @forecasts.has(forecast) }
   claim if (old @forecasts).has(forecast) { succeeds and @forecasts == old @forecasts }
 
-  // Nothing else is added, and only a forecast that contradicts a stored one is refused.
+  // Nothing else is added. A forecast is only refused if it contradicts a stored one, or is new and
+  // has a high below its low.
   claim every stored in @forecasts { stored == forecast or (old @forecasts).has(stored) }
   claim fails
-    == any stored in old @forecasts { stored.issued == forecast.issued and stored != forecast }
+    == (any stored in old @forecasts { stored.issued == forecast.issued and stored != forecast }
+      or (not (old @forecasts).has(forecast)
+        and forecast.high is some(high)
+        and forecast.low is some(low)
+        and high < low))
   claim if succeeds {
     result == not (old @forecasts).has(forecast)
   } else {
@@ -50,6 +57,10 @@ pub fn Series.add(edit self, forecast: Forecast) -> Bool {
   if @forecasts.get(at) is some(stored) and stored.issued == forecast.issued {
     if stored != forecast { fail ConflictingForecast {} }
     return false
+  }
+
+  if forecast.high is some(high) and forecast.low is some(low) and high < low {
+    fail HighBelowLow {}
   }
 
   @forecasts.insert(at, forecast)

@@ -60,6 +60,7 @@ pub table Refusal      | message: Str {
   unknown_place        | "there's no such place; add it with --places"
   unknown_station      | "no place has this station; add one with --places"
   conflicting_forecast | "a different forecast has the same place, date, source and issue time"
+  high_below_low       | "its high is below its low"
   another_forecaster   | "this edit already belongs to another forecaster"
   conflicting_reading  | "a different reading of this hour was reported at the same time"
 }
@@ -161,7 +162,8 @@ pub fn Ledger.add_forecast(
     }
   }
 
-  // It's only refused if its place is unknown, or it contradicts a stored forecast or name.
+  // It's only refused if its place is unknown, it contradicts a stored forecast or name, or it's
+  // new and has a high below its low.
   claim succeeds
     == (@places.has(name)
       and every stored: Forecast {
@@ -169,11 +171,19 @@ pub fn Ledger.add_forecast(
           stored.issued != forecast.issued or stored == forecast
         }
       }
+      and ((old self).has_forecast(name, date, source, forecast)
+        or if forecast.high is some(high) and forecast.low is some(low) { high >= low })
       and (source == :automatic or forecaster is none or owner is none or owner == forecaster))
 
   edit place = @places.get(name) else fail Refusal.unknown_place
   edit day = place.days.get_or_insert(date, DayForecasts())
-  is_new = day.add(source, forecast) catch _ { fail Refusal.conflicting_forecast }
+  is_new = day.add(source, forecast) catch e {
+    match e {
+      forecasts.ConflictingForecast(_) => fail Refusal.conflicting_forecast
+      forecasts.HighBelowLow(_) => fail Refusal.high_below_low
+    }
+  }
+
   if source == :edited and forecaster is some(given) {
     stored = place.forecasters.get_or_insert((date, forecast.issued), given)
     if stored != given { fail Refusal.another_forecaster }

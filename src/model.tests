@@ -63,7 +63,8 @@ pub fn random_world(edit rng: random.Rng) -> World {
   for town in Town.all {
     for hour in town.edge_hours() {
       for (day, is_edit) in [(2, false), (2, true), (3, false), (3, true)] {
-        values = List.filled_by(3, _ => seldom_blank(edit rng, 9))
+        var values = List.filled_by(3, _ => seldom_blank(edit rng, 9))
+        if values[0] is some(high) and values[1] is some(low) and high < low { values.swap(0, 1) }
         if rng.below(2) == 0 {
           forecaster = ["", "Ann", "Bo"][rng.below(3)]
           world.issues.push(Issue { town, day, is_edit, hour, values, forecaster })

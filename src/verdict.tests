@@ -39,9 +39,10 @@ fn without_forecasts() -> Ledger {
   kept
 }
 
-// Returns an error for each element, in hundredths.
+// Returns an error for each element, in hundredths. The high isn't below the low.
 fn random_errors(edit rng: random.Rng, most: Int) -> List<Int> {
-  [rng.between(-most, most), rng.between(-95 * most, 65 * most), rng.between(0, most)]
+  (near, far) = (rng.between(-most, most), rng.between(-95 * most, 65 * most))
+  [max(near, far), min(near, far), rng.between(0, most)]
 }
 
 fn forecast_of(issued: Moment, errors: [Int]) -> Forecast {
