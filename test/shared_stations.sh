@@ -2,11 +2,12 @@
 # Runs the built program, $PROGRAM, on ledgers in which many places share each station.
 set -eu
 
-# Takes a ledger's name, and its numbers of places, stations, days of readings and forecast days.
-# Both kinds of day end with 2025. Each station has its own steady temperature, and it's always dry.
-# The automatic high is 2 degrees too warm, and the edited one 1.
+# Takes a ledger's name, and its numbers of places, stations, zones, days of readings and forecast
+# days. Both kinds of day end with 2025. Each station has its own steady temperature, and it's always
+# dry. The automatic high is 2 degrees too warm, and the edited one 1.
 make_ledger() {
-  awk -v places="$2" -v stations="$3" -v observed="$4" -v forecast="$5" 'BEGIN {
+  awk -v places="$2" -v stations="$3" -v zones="$4" -v observed="$5" -v forecast="$6" 'BEGIN {
+    split("Europe/Oslo Europe/Helsinki UTC", zone)
     split("31 28 31 30 31 30 31 31 30 31 30 31", month_days)
     for (year = 2020; year <= 2025; year++) for (month = 1; month <= 12; month++)
       for (day = 1; day <= month_days[month] + (month == 2 && year % 4 == 0); day++)
@@ -17,7 +18,7 @@ make_ledger() {
     print "place,date,source,issued,high_c,low_c,rain_percent" > "forecasts.csv"
     for (place = 0; place < places; place++) {
       station = place % stations
-      print "P" place ",S" station ",Europe/Oslo" > "places.csv"
+      print "P" place ",S" station "," zone[int(place / stations) % zones + 1] > "places.csv"
       for (day = count - forecast; day < count; day++) {
         target = "P" place "," date[day]
         print target ",automatic," date[day - 1] "T05:00:00Z," (station + 2) ",0,20" > "forecasts.csv"
@@ -47,9 +48,36 @@ printf 'station,hour_ending,reported,temp_c,rain_mm\nS0,2025-12-15T12:00:00Z,202
 # No command may take more than this many seconds of processor time. Each needs just a few.
 ulimit -t 30
 
+# Takes a ledger and a command, and prints the milliseconds of processor time that the command takes.
+cost() {
+  ledger=$1 command=$2
+  shift 2
+  ("$PROGRAM" "$command" "$ledger" "$@" > out && times > spent) || exit 1
+  tail -n 1 spent | tr ms '  ' | awk '{ print int(1000 * (60 * ($1 + $3) + $2 + $4)) }'
+}
+
+# The costs of places and of readings add up, and never multiply. So a ledger should cost about as
+# much as one with just a place for each station and zone, plus one with no readings.
+for shape in "2000 1 1 1000 2" "1200 6 3 730 10" "600 2 2 200 20"; do
+  set -- $shape
+  make_ledger whole "$@"
+  make_ledger few_places $(($2 * $3)) "$2" "$3" "$4" "$5"
+  make_ledger no_readings "$1" "$2" "$3" 0 "$5"
+  for command in "run --observations shower.csv" report "report --allow-missing 3 --from 2025-12-31" \
+    verdict "verdict --by place" "days P0"; do
+    whole=$(cost whole $command)
+    of_readings=$(cost few_places $command)
+    of_places=$(cost no_readings $command)
+    [ "$whole" -le $((5 * (of_readings + of_places) + 250)) ] || {
+      echo "$shape: $command took $whole ms, and its parts $of_readings and $of_places"
+      exit 1
+    }
+  done
+done
+
 # A shower revises the rain of its day, and of the day that repeats it, at the station's 100 places.
-make_ledger long 5000 50 1826 30
-make_ledger recent 5000 50 40 30
+make_ledger long 5000 50 1 1826 30
+make_ledger recent 5000 50 1 40 30
 for ledger in long recent; do
   "$PROGRAM" run $ledger --observations shower.csv > out
   expect_line "Stored 0 new forecasts. Cases: 0 settled, 200 revised, 0 withdrawn."
