@@ -149,7 +149,7 @@ tested.
 - **Settling.** A place is settled in its own zone, by its own station. No prediction issued after
   its day began is scored, to the microsecond. Every other automatic prediction is scored once the
   weather of its day and of its yesterday has been found. Its case has the last timely edit made while
-  it stood, and the right days ahead.
+  it stood, and the right days ahead. Sharing a station's weather among places changes no answer.
 - **Shared cases.** Rivals that are scored together have their errors, biases, wins and losses totaled
   over the very same cases. *Helped* and *hurt* follow absolute error for temperatures, and the Brier
   score for rain.
@@ -192,6 +192,8 @@ Only tested:
 - That a run starts from the saved ledger and leaves a damaged one alone, and that a refused run saves
   nothing and exits with 1. Also that a run saves all or nothing through kills, power cuts and disk
   faults, and that two runs at once take turns.
+- Speed: that each command's time for many places adds to its time for many readings, and doesn't
+  multiply it.
 
 Checked at run time: the ranges of numbers, a reading's times, the ledger's checksum, the order of
 its stored forecasts, that each name belongs to a stored edit, and that each place has a known zone
@@ -199,3 +201,5 @@ and a station.
 
 Each command reads the whole ledger. A year for 100 places (500,000 forecasts and 876,000 readings)
 makes a file of 32 MB if every edit is named, and a run then takes about a second and 290 MB of memory.
+Places that share a station and a zone share the work on its readings. With 5,000 places on 50 stations,
+five years of readings and a month of forecasts, a run takes about 3 seconds, and a report half that.

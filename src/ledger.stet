@@ -6,7 +6,7 @@ import tzdata
 import zone { Zone }
 import ./calendar { ForecastDate, Hour }
 import ./cases { Settlement }
-import ./elements { Element }
+import ./elements { Element, Value }
 import ./forecasts { DayForecasts, Forecast, Source }
 import ./stations { Allowance, Reading, Station }
 
@@ -214,11 +214,32 @@ pub fn Ledger.add_reading(edit self, name: Name, hour: Hour, reading: Reading) {
   station.record(hour, reading) catch _ { fail Refusal.conflicting_reading }
 }
 
-pub fn Ledger.station_of(self, place: Place) -> read Station {
-  @stations.get(place.site.station) else panic("a station is added with its place")
+pub fn Ledger.station_of(self, place: Place) -> read Station { @station_at(place.site) }
+
+fn Ledger.station_at(self, site: Site) -> read Station {
+  @stations.get(site.station) else panic("a station is added with its place")
 }
 
-// Settles one element on each date that was forecast for the place.
+// Goes over the station's whole history.
+fn Ledger.weather_at(
+  self,
+  site: Site,
+  element: Element,
+  allow_missing: Allowance,
+) -> Map<Date, Value> {
+  @station_at(site).daily(element, site.local_zone(), allow_missing)
+}
+
+fn Place.settle(self, element: Element, weather: Map<Date, Value>) -> List<(Date, Settlement)> {
+  local = @site.local_zone()
+  @days.map((date, day) => {
+    automatic = day.automatic.predictions(element)
+    (date, cases.settle(automatic, day.edited.predictions(element), date, local, weather))
+  })
+}
+
+// Settles one element on each date that was forecast for the place. This is what claims refer to.
+// Commands get the same answer from a Settler.
 pub fn Ledger.settle(
   self,
   place: Place,
@@ -257,12 +278,35 @@ pub fn Ledger.settle(
     }
   }
 
-  local = place.site.local_zone()
-  weather = @station_of(place).daily(element, local, allow_missing)
-  place.days.map((date, day) => {
-    automatic = day.automatic.predictions(element)
-    (date, cases.settle(automatic, day.edited.predictions(element), date, local, weather))
-  })
+  place.settle(element, @weather_at(place.site, element, allow_missing))
+}
+
+// Settles one element at place after place, and works out each site's weather only once.
+pub type Settler {
+  pub readonly kept: read Ledger,
+  pub readonly element: Element,
+  pub readonly allow_missing: Allowance,
+  weather: Map<Site, Map<Date, Value>> = Map(),
+}
+  claim every site, days in @weather {
+    @kept.weather_at(site, @element, @allow_missing) returns _
+      and identical(days, @kept.weather_at(site, @element, @allow_missing))
+  }
+
+pub fn Settler.new(kept: Ledger, element: Element, allow_missing: Allowance = 0) -> Settler {
+  Settler { kept, element, allow_missing }
+}
+
+pub fn Settler.settle(edit self, place: Place) -> List<(Date, Settlement)> {
+  // Sharing changes no answer.
+  claim @kept.settle(place, @element, @allow_missing) returns _
+  claim result == @kept.settle(place, @element, @allow_missing)
+
+  if not @weather.has(place.site) {
+    @weather[place.site] = @kept.weather_at(place.site, @element, @allow_missing)
+  }
+
+  place.settle(@element, @weather[place.site])
 }
 
 // Raising the allowance never removes a case or changes its numbers.

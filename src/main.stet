@@ -100,6 +100,9 @@ fn carry_out(command: Command) -> Text {
   claim if command is not :run(_, _) { io.update never called }
   claim if succeeds { add_inputs never failed }
 
+  // Settling places one by one would go over a shared station's history for each of them.
+  claim never uses Ledger.settle
+
   match command {
     :run(file, options) =>
       ledger_file.update(file.path(), (edit kept) => add_inputs(edit kept, options, Clock.now()))

@@ -3,7 +3,7 @@ import cli
 import time { Date }
 import ./cases { Case, Settlement, Unscored }
 import ./elements { Element }
-import ./ledger { Ledger, Name }
+import ./ledger { Ledger, Name, Settler }
 import ./scores { Reliability, Scores }
 import ./stations { Allowance }
 
@@ -167,7 +167,7 @@ pub fn gather(kept: Ledger, element: Element, selection: Selection) -> Scoreboar
     days_count_predictions(days)
   }
 
-  var board = Scoreboard {}
+  var board = Scoreboard {}, settler = Settler(kept, element, selection.allow_missing)
   for name, place in kept.places {
     spec done = entries[..entries.size - _rest.size()].flat_map(
       entry => selection.days_at(kept, entry.key, element)
@@ -194,12 +194,7 @@ pub fn gather(kept: Ledger, element: Element, selection: Selection) -> Scoreboar
 
     prove identical(kept.places.get(name), place)
     if selection.has_place(name) {
-      board.add_place(
-        name,
-        element,
-        kept.settle(place, element, selection.allow_missing),
-        selection,
-      )
+      board.add_place(name, element, settler.settle(place), selection)
       prove if is_full {
         selection.days_at(kept, name, element).sum(day => day.prediction_count())
           == place.prediction_count(element)

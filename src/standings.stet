@@ -3,7 +3,7 @@ import time { Date }
 import ./cases { Case, Settlement }
 import ./elements { Element }
 import ./gains { Gain, Tally }
-import ./ledger { Ledger, Name, Place }
+import ./ledger { Ledger, Name, Place, Settler }
 import ./scoreboard { Selection }
 import ./scores
 
@@ -148,7 +148,7 @@ pub fn gather(
   }
 
   question = Question { element, selection, grouping }
-  var standings = Standings {}
+  var standings = Standings {}, settler = Settler(kept, element, selection.allow_missing)
   for name, place in kept.places {
     spec done = places[..places.size - _rest.size()].flat_map(
       one => selection.days_at(kept, one.key, element)
@@ -159,7 +159,7 @@ pub fn gather(
 
     prove identical(kept.places.get(name), place)
     if selection.has_place(name) {
-      settled = kept.settle(place, element, selection.allow_missing)
+      settled = settler.settle(place)
       standings.add_all(question.entries_at(name, place, settled))
     }
   }
