@@ -1250,3 +1250,14 @@ test "a stored high below its low is still scored, and can be loaded again" with
     )
   })
 }
+
+test "a reading that's still in the future is refused" with scenarios {
+  with_june(() => {
+    saved = read_file_bytes("ledger")
+    reported = each(at("2124-06-07T09:00:00Z"), Clock.now() + 1s)
+    write_file("ahead.csv", "{observation_header}FLO,2024-06-06T12:00:00Z,{reported},12,0.8\n")
+    expect run_command("run ledger --observations ahead.csv")
+      == refusal("ahead.csv: line 2: its reported time is in the future")
+    expect read_file_bytes("ledger") == saved
+  })
+}
