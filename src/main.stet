@@ -100,6 +100,11 @@ fn carry_out(command: Command) -> Text {
   claim if command is not :run(_, _) { io.update never called }
   claim if succeeds { add_inputs never failed }
 
+  // Readings are judged by the time on the clock after their file was read to its end.
+  claim before inputs.add_observations(_, _, now) {
+    after io.read(_) returned _ { last Clock.now returned now }
+  }
+
   // Settling places one by one would go over a shared station's history for each of them.
   claim never uses Ledger.settle
 
