@@ -58,7 +58,8 @@ None.
 - A forecasts file with two `forecaster` columns is refused. A cell there that has only white space,
   of any kind, gives no name.
 - A case whose scored edit has no name is `(unnamed)`, even if an edit that it replaced has one.
-- A reading is refused if it was reported before its hour ended, or later than this machine's clock.
+- A reading is refused if it was reported before its hour ended, or later than this machine's clock
+  once its file has been read to the end.
 - A cut file is refused as "cut short" before any of its rows is looked at, even if the cut is inside
   a letter. But if an earlier line isn't UTF-8, the refusal says that instead.
 - A row for an unknown place or station is refused. Names are compared exactly, apart from the spaces

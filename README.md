@@ -164,6 +164,8 @@ tested.
   it can be far more than one row in twenty (see REVIEWS.md).
 - **Cut files.** The check for a cut refuses a file that has anything but white space after its last
   line break. It accepts, in full, any UTF-8 text that ends with a line break.
+- **The clock.** The time that a file's readings are checked against is taken from the clock after that
+  file has been read to its end. Comparing each reading with it is only tested.
 - **Saving.** Only `run` writes a file, and it saves at most once. A run fails if a file can't be read,
   if the check for a cut refuses one, or if the ledger refuses a row. A ledger's bytes read back as the
   same ledger.

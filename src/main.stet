@@ -44,7 +44,7 @@ fn read_input(file: cli.File, add: fn([u8]) fails inputs.BadInput) {
 }
 
 // Returns a summary of what changed.
-fn add_inputs(edit kept: Ledger, options: Run, now: Moment) -> Text {
+fn add_inputs(edit kept: Ledger, options: Run) -> Text {
   // A file that can't be read or was cut short, or a row that the ledger refuses, is never passed
   // over.
   claim if succeeds {
@@ -72,7 +72,7 @@ fn add_inputs(edit kept: Ledger, options: Run, now: Moment) -> Text {
   }
 
   for file in options.observations {
-    read_input(file, contents => inputs.add_observations(edit kept, contents, now))
+    read_input(file, contents => inputs.add_observations(edit kept, contents, Clock.now()))
   }
 
   changed = changes.between(earlier, kept)
@@ -110,7 +110,7 @@ fn carry_out(command: Command) -> Text {
 
   match command {
     :run(file, options) =>
-      ledger_file.update(file.path(), (edit kept) => add_inputs(edit kept, options, Clock.now()))
+      ledger_file.update(file.path(), (edit kept) => add_inputs(edit kept, options))
     :report(file, selection) => report.text(load(file, selection), selection)
     :verdict(file, selection, rows) => verdict.text(load(file, selection), selection, rows.grouping)
     :days(file, name) => {
