@@ -179,8 +179,8 @@ Only tested:
   agree, and that amending needs `--amend-places`.
 - That a cut file is either refused or stores only whole rows, and that loading the whole file then
   gives the same ledger. Files of all three kinds are cut at every byte.
-- That ditto marks refuse a run and lose no row, and that other quoted notes load. Both are drawn at
-  random, in every column.
+- That ditto marks refuse a run and lose no row, within the limit under "The files", and that other
+  quoted notes load. Both are drawn at random, in every column.
 - What's printed: putting each total in its row and column, rounding, the run's summary and `days`.
   Whole reports and summaries are compared with a separate model, over several runs of shuffled and
   repeated rows, with gaps, corrections, three zones, a shared station and a clock change. Reports and
@@ -194,8 +194,8 @@ Only tested:
 - That a run starts from the saved ledger and leaves a damaged one alone, and that a refused run saves
   nothing and exits with 1. Also that a run saves all or nothing through kills, power cuts and disk
   faults, and that two runs at once take turns.
-- Speed: that each command's time for many places adds to its time for many readings, and doesn't
-  multiply it.
+- Speed: that a station's readings cost each command no more for being shared by many places. They're
+  still gone over once for each zone that those places are in.
 
 Checked at run time: the ranges of numbers, a reading's times, the ledger's checksum, the order of
 its stored forecasts, that each name belongs to a stored edit, and that each place has a known zone
