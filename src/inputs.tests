@@ -1,6 +1,6 @@
 import random
 import ./clutter { cluttered }
-import ./samples { at, on }
+import ./samples { at, forecast_header, named_header, observation_header, on }
 
 fn with_oslo() -> Ledger {
   var kept = Ledger(), listed = Map<Name, Site>()
@@ -15,21 +15,21 @@ fn with_oslo() -> Ledger {
 // Each of these ends the last row, and returns why the rows were refused, or "" if they weren't.
 fn forecast_refusal(rows: Str) -> Text {
   var kept = with_oslo()
-  text = "place,date,source,issued,high_c,low_c,rain_percent\n{rows}\n"
+  text = "{forecast_header}{rows}\n"
   _ = add_forecasts(edit kept, text) catch e { return e.message }
   ""
 }
 
 fn observation_refusal(rows: Str) -> Text {
   var kept = with_oslo()
-  text = "station,hour_ending,reported,temp_c,rain_mm\n{rows}\n"
+  text = "{observation_header}{rows}\n"
   add_observations(edit kept, text, at("2026-02-01T00:00:00Z")) catch e { return e.message }
   ""
 }
 
 test "a blank cell is missing, and not zero" {
   var kept = with_oslo()
-  text = "station,hour_ending,reported,temp_c,rain_mm\nENGM,1970-01-01T01:00:00Z,1970-01-01T01:00:00Z,3.5, \n"
+  text = "{observation_header}ENGM,1970-01-01T01:00:00Z,1970-01-01T01:00:00Z,3.5, \n"
   add_observations(edit kept, text, at("2026-02-01T00:00:00Z"))
   station = kept.station_of(kept.places["Oslo"])
   expect station.temperature(0) == 3.5
@@ -219,13 +219,12 @@ test "a bad cell's column is named without its padding" {
   }
 }
 
-const named_header = "place,date,source,issued,high_c,low_c,rain_percent,forecaster"
 const one_edit = "Oslo,2026-01-10,edited,2026-01-09T06:00:00Z,1,,30"
 
 // Loads the rows, and returns the name that `one_edit` then has.
 fn forecaster_after(rows: Str) -> Name? {
   var kept = with_oslo()
-  _ = add_forecasts(edit kept, "{named_header}\n{rows}\n")
+  _ = add_forecasts(edit kept, "{named_header}{rows}\n")
   kept.places["Oslo"].forecasters.get((on("2026-01-10"), at("2026-01-09T06:00:00Z")))
 }
 
@@ -260,7 +259,7 @@ test "another name for an edit is refused with its line" {
 test "two forecaster columns refuse a file of forecasts, and no other kind" {
   var kept = Ledger(), listed = Map<Name, Site>()
   add_places(edit kept, edit listed, "place,station,zone,forecaster,forecaster\n")
-  expect add_forecasts(edit kept, "{named_header}, forecaster\n") fails BadInput {
+  expect add_forecasts(edit kept, "{named_header.trim()}, forecaster\n") fails BadInput {
     message: "line 1: two columns have the same name",
   }
 }

@@ -11,11 +11,11 @@ import ./clutter { cluttered }
 import ./model { Town, World }
 import ./model_output { Focus }
 import ./model_verdict
-import ./samples { at }
+import ./samples { at, forecast_header, named_header, observation_header, place_header }
+import ./scenes/commands { Batch, nothing_new, output_of, refusal, summary_of, with_ledger }
 
-const forecast_header = "place,date,source,issued,high_c,low_c,rain_percent\n"
-const named_header = "place,date,source,issued,high_c,low_c,rain_percent,forecaster\n"
-const observation_header = "station,hour_ending,reported,temp_c,rain_mm\n"
+// Runs a scene on a simulated machine that has the real main, and no files.
+pub fn on_machine(scene: fn()) { scenarios.run(main, autostart: false, scene) }
 
 // 8 to 10 January 2020 in Oslo, which were dry and 2 degrees throughout.
 fn three_days() -> Text {
@@ -29,38 +29,26 @@ fn three_days() -> Text {
 }
 
 // Runs a scene that has a ledger with one edited forecast, which is waiting for weather.csv.
-fn with_ledger(scene: fn()) {
-  scenarios.run(main, autostart: false, () => {
+fn with_oslo(scene: fn()) {
+  batch = Batch {
+    places: "{place_header}Oslo,ENGM,Europe/Oslo\n",
+    forecasts: forecast_header
+      + "Oslo,2020-01-10,automatic,2020-01-09T06:00:00Z,5,0,30\n"
+      + "Oslo,2020-01-10,edited,2020-01-09T07:00:00Z,3,,60\n",
+    summary: "Stored 2 new forecasts. Cases: 0 settled, 0 revised, 0 withdrawn.\n",
+  }
+
+  with_ledger(batch, () => {
     noon = "{observation_header}ENGM,2020-01-10T12:00:00Z"
-    write_file("places.csv", "place,station,zone\nOslo,ENGM,Europe/Oslo\n")
-    write_file(
-      "forecasts.csv",
-      forecast_header
-        + "Oslo,2020-01-10,automatic,2020-01-09T06:00:00Z,5,0,30\n"
-        + "Oslo,2020-01-10,edited,2020-01-09T07:00:00Z,3,,60\n",
-    )
     write_file("weather.csv", three_days())
     write_file("wet.csv", "{noon},2020-01-12T00:00:00Z,2,4\n")
     write_file("blank.csv", "{noon},2020-01-13T00:00:00Z,2,\n")
-    expect run_command("run ledger --places places.csv --forecasts forecasts.csv")
-      == CommandResult {
-        stdout: "Stored 2 new forecasts. Cases: 0 settled, 0 revised, 0 withdrawn.\n",
-      }
-
     scene()
   })
 }
 
-fn summary_of(cases: Str) -> CommandResult {
-  CommandResult { stdout: "Stored 0 new forecasts. Cases: {cases}.\n" }
-}
-
-fn refusal(message: Str) -> CommandResult {
-  CommandResult { exit_code: 1, stderr: "hindsight: {message}\n" }
-}
-
 test "cases are settled, revised and withdrawn as readings arrive" with scenarios {
-  with_ledger(() => {
+  with_oslo(() => {
     expect run_command("run ledger --observations weather.csv")
       == summary_of("3 settled, 0 revised, 0 withdrawn")
     expect run_command("run ledger --observations wet.csv")
@@ -73,14 +61,14 @@ test "cases are settled, revised and withdrawn as readings arrive" with scenario
 }
 
 test "a run that's refused stores nothing" with scenarios {
-  with_ledger(() => {
+  with_oslo(() => {
     saved = read_file_bytes("ledger")
     write_file("bad.csv", three_days() + "ENGM,2020-01-11T01:00:00Z,2020-01-11T01:00:00Z,2,-1\n")
     expect run_command("run ledger --observations bad.csv")
       == refusal("bad.csv: line 74: rain_mm: must be from 0 to 500 millimeters")
     expect run_command("run ledger --observations weather.csv --observations nowhere.csv")
       == refusal("nowhere.csv: no such file or folder")
-    write_file("more.csv", "place,station,zone\nBergen,ENBR,Europe/Oslo\n")
+    write_file("more.csv", "{place_header}Bergen,ENBR,Europe/Oslo\n")
     write_file("clash.csv", "{forecast_header}Oslo,2020-01-10,edited,2020-01-09T07:00:00Z,4,,60\n")
     expect run_command(
       "run ledger --places more.csv --forecasts clash.csv --observations weather.csv"
@@ -94,7 +82,7 @@ test "a run that's refused stores nothing" with scenarios {
 }
 
 test "a damaged ledger, or another file, is left alone" with scenarios {
-  with_ledger(() => {
+  with_oslo(() => {
     var damaged = read_file_bytes("ledger") else panic("it was saved")
     damaged[damaged.size - 5] ^= 1
     write_file("ledger", damaged)
@@ -109,11 +97,11 @@ test "a damaged ledger, or another file, is left alone" with scenarios {
 }
 
 test "whatever fails, the ledger is the old one or the new one" with scenarios {
-  with_ledger(() => check_all_or_nothing("run ledger --observations weather.csv"))
+  with_oslo(() => check_all_or_nothing("run ledger --observations weather.csv"))
 }
 
 test "two runs at once act as if one came after the other" with scenarios {
-  with_ledger(
+  with_oslo(
     () => check_concurrent(
       "run ledger --observations weather.csv",
       "run ledger --observations wet.csv",
@@ -122,7 +110,7 @@ test "two runs at once act as if one came after the other" with scenarios {
 }
 
 test "the report scores a corrected day once" with scenarios {
-  with_ledger(() => {
+  with_oslo(() => {
     _ = run_command("run ledger --observations weather.csv")
     _ = run_command("run ledger --observations wet.csv")
     expect run_command("report ledger").stdout == """
@@ -154,7 +142,7 @@ test "the report scores a corrected day once" with scenarios {
 }
 
 test "a report can be narrowed to a place and dates" with scenarios {
-  with_ledger(() => {
+  with_oslo(() => {
     expect run_command("report ledger --place Oslo --from 2020-01-10 --to 2020-01-10").stdout
         .count("awaiting a complete day")
       == 3
@@ -168,7 +156,7 @@ test "a report can be narrowed to a place and dates" with scenarios {
 }
 
 test "the days show what's missing" with scenarios {
-  with_ledger(() => {
+  with_oslo(() => {
     expect run_command("days ledger Oslo").stdout == """
       date        hours  high °C  low °C  rain mm  incomplete hours
       2020-01-08     24        -       -        -  24, the first ending 2020-01-08T00:00:00Z
@@ -188,8 +176,8 @@ test "the days show what's missing" with scenarios {
 }
 
 test "times at the ends of the calendar don't stop any command" with scenarios {
-  with_ledger(() => {
-    write_file("p.csv", "place,station,zone\nFar,FAR,{each("UTC", "Etc/GMT+12", "Etc/GMT-14")}\n")
+  with_oslo(() => {
+    write_file("p.csv", "{place_header}Far,FAR,{each("UTC", "Etc/GMT+12", "Etc/GMT-14")}\n")
     write_file("o.csv", "{observation_header}FAR,0000-01-01T00:00:00Z,0000-01-01T00:00:00Z,1,0\n")
     var forecasts: Text = forecast_header
     for date in ["0000-01-01", "9998-12-31"] {
@@ -208,7 +196,7 @@ test "times at the ends of the calendar don't stop any command" with scenarios {
 }
 
 test "chances of rain can be judged at one number of days ahead" with scenarios {
-  with_ledger(() => {
+  with_oslo(() => {
     _ = run_command("run ledger --observations weather.csv")
     expect run_command("report ledger --ahead 1") == run_command("report ledger")
     expect run_command("report ledger --ahead 2").stdout.count("No predictions.") == 3
@@ -216,7 +204,7 @@ test "chances of rain can be judged at one number of days ahead" with scenarios 
 }
 
 test "a table of one line has no total" with scenarios {
-  with_ledger(() => {
+  with_oslo(() => {
     write_file(
       "midnight.csv",
       "{forecast_header}Oslo,2020-01-10,automatic,2020-01-09T23:00:00Z,4,,\n",
@@ -228,9 +216,9 @@ test "a table of one line has no total" with scenarios {
 }
 
 test "amending a place's zone rescores its history" with scenarios {
-  with_ledger(() => {
+  with_oslo(() => {
     _ = run_command("run ledger --observations weather.csv")
-    write_file("utc.csv", "place,station,zone\nOslo,ENGM,UTC\n")
+    write_file("utc.csv", "{place_header}Oslo,ENGM,UTC\n")
     expect run_command("run ledger --places utc.csv").stderr.contains("--amend-places")
 
     // The readings stop an hour before 10 January ends in UTC.
@@ -244,11 +232,11 @@ test "amending a place's zone rescores its history" with scenarios {
 const contradiction = "an earlier row of this run gives this place another station or zone"
 
 test "two towns of one name aren't merged, and amending isn't offered as the cure" with scenarios {
-  with_ledger(() => {
+  with_oslo(() => {
     saved = read_file_bytes("ledger")
     write_file(
       "towns.csv",
-      "place,station,zone\nPortland,KPDX,America/Los_Angeles\nPortland,KPWM,America/New_York\n",
+      "{place_header}Portland,KPDX,America/Los_Angeles\nPortland,KPWM,America/New_York\n",
     )
     for flag in [" --amend-places", ""] {
       expect run_command("run ledger --places towns.csv{flag}")
@@ -274,7 +262,7 @@ fn Listing.site(self) -> Site {
 
 fn places_file(listings: [Listing]) -> Text {
   rows = listings.map(row => "{row.name()},{row.site().station},{row.site().zone_name}\n")
-  "place,station,zone\n{rows.join("")}"
+  "{place_header}{rows.join("")}"
 }
 
 fn saved_sites() -> Map<Name, Site> {
@@ -287,7 +275,7 @@ type Listings = List<Listing> where it.size <= 4
 
 test "a run makes all its rows of places true, or none" (listings: Listings, may_amend: Bool)
     with scenarios {
-  with_ledger(() => {
+  with_oslo(() => {
     var sites = saved_sites()
     can_be_true = listings.all(row => {
       listings.all(other => other.name() != row.name() or other.site() == row.site())
@@ -314,7 +302,7 @@ fn cut_short(file: Str, line: Int) -> CommandResult {
   )
 }
 
-const bergen = "place,station,zone\nBergen,FLO,UTC\n"
+const bergen_in_utc = "{place_header}Bergen,FLO,UTC\n"
 const bergen_forecast = "Bergen,2024-06-03,automatic,2024-06-02T06:00:00Z,15,8,70"
 
 // 1 and 3 June 2024 in Bergen, with no line break after the last hour's rain of 0.8 mm.
@@ -331,8 +319,8 @@ fn bergen_readings(line_break: Str) -> Text {
 }
 
 test "a forecast that was cut short isn't stored, so the whole one loads" with scenarios {
-  scenarios.run(main, autostart: false, () => {
-    write_file("places.csv", bergen)
+  on_machine(() => {
+    write_file("places.csv", bergen_in_utc)
     write_file("cut.csv", forecast_header + bergen_forecast.trim_suffix(each("0", "70")))
     expect run_command("run ledger --places places.csv --forecasts cut.csv")
       == cut_short("cut.csv", line: 2)
@@ -346,8 +334,8 @@ test "a forecast that was cut short isn't stored, so the whole one loads" with s
 }
 
 test "readings that were cut short don't make a wet day dry" with scenarios {
-  scenarios.run(main, autostart: false, () => {
-    write_file("places.csv", bergen)
+  on_machine(() => {
+    write_file("places.csv", bergen_in_utc)
     write_file("whole.csv", "{forecast_header}{bergen_forecast}\n")
     expect run_command("run ledger --places places.csv --forecasts whole.csv").exit_code == 0
     for lost in [".8", "T00:00:00Z,10,0.8"] {
@@ -386,8 +374,8 @@ test "readings that were cut short don't make a wet day dry" with scenarios {
 }
 
 test "places are cut short without a whole line break, even after their headings" with scenarios {
-  scenarios.run(main, autostart: false, () => {
-    (text, line) = each(("place,station,zone", 1), (bergen.trim(), 2))
+  on_machine(() => {
+    (text, line) = each(("place,station,zone", 1), (bergen_in_utc.trim(), 2))
     write_file("places.csv", text + each("", " ", "\r"))
     expect run_command("run ledger --places places.csv") == cut_short("places.csv", line)
     expect read_file_bytes("ledger") is none
@@ -395,18 +383,18 @@ test "places are cut short without a whole line break, even after their headings
 }
 
 test "a cut inside a letter is told from a file in another encoding" with scenarios {
-  scenarios.run(main, autostart: false, () => {
-    write_file("cut.csv", concat([bergen, "Å".bytes[..1]]))
+  on_machine(() => {
+    write_file("cut.csv", concat([bergen_in_utc, "Å".bytes[..1]]))
     expect run_command("run ledger --places cut.csv") == cut_short("cut.csv", line: 3)
 
     latin_1: List<u8> = [0xc5]
-    write_file("latin.csv", concat([bergen, latin_1, "lesund,ENAL,UTC\n"]))
+    write_file("latin.csv", concat([bergen_in_utc, latin_1, "lesund,ENAL,UTC\n"]))
     expect run_command("run ledger --places latin.csv") == refusal("latin.csv: it isn't UTF-8 text")
   })
 }
 
 test "a cut between two rows isn't noticed, and the whole file adds the rest" with scenarios {
-  with_ledger(() => {
+  with_oslo(() => {
     var text: Text = forecast_header
     for date in ["2020-01-11", "2020-01-12"] {
       text.add("Oslo,{date},automatic,2020-01-09T06:00:00Z,5,0,30\n")
@@ -423,7 +411,7 @@ type FileKind = places | forecasts | observations
 // The headings and rows of a good file. Most of its cells would still be valid with their ends cut
 // off, and some have letters of two bytes.
 table good_lines(kind: FileKind) -> Text {
-  :places       => "place,station,zone\nÅlesund,ENAL,Etc/GMT-10\nTromsø,ENTC,Etc/GMT-11"
+  :places       => "{place_header}Ålesund,ENAL,Etc/GMT-10\nTromsø,ENTC,Etc/GMT-11"
   :forecasts    => named_header
     + "Oslo,2020-01-11,automatic,2020-01-09T06:00:00Z,15,-8.5,70,\n"
     + "Oslo,2020-01-11,edited,2020-01-09T07:00:00Z,1.25,,100,Åse"
@@ -436,7 +424,7 @@ test "wherever a file is cut, only whole rows are stored, and the whole file the
   kind: FileKind,
   seed: u64,
 ) with scenarios {
-  with_ledger(() => {
+  with_oslo(() => {
     var rng = random.new(seed)
     lines = good_lines(kind).lines()
     (whole, _) = cluttered(lines.map(line => line.split(',').map(cell => "{cell}")), edit rng)
@@ -474,7 +462,7 @@ test "wherever a file is cut, only whole rows are stored, and the whole file the
   })
 }
 
-// Writes a file that gives a name to the edit that `with_ledger` stores.
+// Writes a file that gives a name to the edit that `with_oslo` stores.
 fn write_named_edit(name: Str) {
   write_file(
     "{name}.csv",
@@ -486,7 +474,7 @@ fn handed_off(file: Str, line: Int) -> CommandResult {
   refusal("{file}: line {line}: this edit already belongs to another forecaster")
 }
 
-// The forecasts of `with_ledger` and the reading in wet.csv, as they were saved before edits had
+// The forecasts of `with_oslo` and the reading in wet.csv, as they were saved before edits had
 // names.
 const ledger_before_names =
   "822c2f9a4762444f736c6f821b24dfd962195f47823f421df481050ea104d0252084c38f46ca0019f4011e00"
@@ -495,7 +483,7 @@ const ledger_before_names =
     + "e69b05940131f4"
 
 test "an old ledger's edit takes a name for good, and nothing else changes" with scenarios {
-  with_ledger(() => {
+  with_oslo(() => {
     write_file("ledger", codec.from_hex(ledger_before_names) else panic("it's hex"))
     expect run_command("run ledger --observations weather.csv")
       == summary_of("3 settled, 0 revised, 0 withdrawn")
@@ -512,7 +500,7 @@ test "an old ledger's edit takes a name for good, and nothing else changes" with
 }
 
 test "a run that gives an edit two names stores neither" with scenarios {
-  with_ledger(() => {
+  with_oslo(() => {
     saved = read_file_bytes("ledger")
     for name in ["Ann", "Bo"] { write_named_edit(name) }
     expect run_command("run ledger --forecasts Ann.csv --forecasts Bo.csv")
@@ -522,7 +510,7 @@ test "a run that gives an edit two names stores neither" with scenarios {
 }
 
 test "of two runs that name an edit at once, only one gets it" with scenarios {
-  with_ledger(() => {
+  with_oslo(() => {
     for name in ["Ann", "Bo"] { write_named_edit(name) }
     check_concurrent("run ledger --forecasts Ann.csv", "run ledger --forecasts Bo.csv")
   })
@@ -562,31 +550,18 @@ fn trial_readings() -> Text {
   text
 }
 
-// Runs a scene that has a ledger of the trial season. Its names are waiting in named.csv.
-fn with_trial(scene: fn()) {
-  scenarios.run(main, autostart: false, () => {
-    rows = trial_forecasts()
-    write_file("places.csv", "place,station,zone\nBergen,FLO,Europe/Oslo\nAskøy,FLO,Europe/Oslo\n")
-    write_file("plain.csv", forecast_header + rows.map(((row, _)) => "{row}\n").join(""))
-    write_file("named.csv", named_header + rows.map(((row, name)) => "{row},{name}\n").join(""))
-    write_file("readings.csv", trial_readings())
-    expect output_of(
-      "run ledger --places places.csv --forecasts plain.csv --observations readings.csv"
-    ) == "Stored 23 new forecasts. Cases: 21 settled, 0 revised, 0 withdrawn.\n"
-
-    scene()
-  })
-}
-
-// Runs a command that has to succeed.
-fn output_of(command: Str) -> Text {
-  printed = run_command(command)
-  expect (printed.exit_code, printed.stderr) == (0, "")
-  printed.stdout
+// The trial season, without its forecasters' names.
+fn trial() -> Batch {
+  Batch {
+    places: "{place_header}Bergen,FLO,Europe/Oslo\nAskøy,FLO,Europe/Oslo\n",
+    forecasts: forecast_header + trial_forecasts().map(((row, _)) => "{row}\n").join(""),
+    readings: trial_readings(),
+    summary: "Stored 23 new forecasts. Cases: 21 settled, 0 revised, 0 withdrawn.\n",
+  }
 }
 
 test "the verdict is by days ahead, and a gain that equals its margin is unclear" with scenarios {
-  with_trial(() => {
+  with_ledger(trial(), () => {
     expect output_of("verdict ledger") == """
       element  ahead  cases  weeks    gain  margin  verdict
       high     1          6      6   +1.67    1.67  unclear
@@ -602,8 +577,10 @@ test "the verdict is by days ahead, and a gain that equals its margin is unclear
 }
 
 test "a case belongs to whoever made its scored edit" with scenarios {
-  with_trial(() => {
-    expect run_command("run ledger --forecasts named.csv --forecasts plain.csv")
+  with_ledger(trial(), () => {
+    named_rows = trial_forecasts().map(((row, name)) => "{row},{name}\n")
+    write_file("named.csv", named_header + named_rows.join(""))
+    expect run_command("run ledger --forecasts named.csv --forecasts forecasts.csv")
       == summary_of("0 settled, 0 revised, 0 withdrawn")
     write_file(
       "renamed.csv",
@@ -639,7 +616,7 @@ test "a case belongs to whoever made its scored edit" with scenarios {
 }
 
 test "the verdict follows corrections, and compares before rounding" with scenarios {
-  with_trial(() => {
+  with_ledger(trial(), () => {
     write_file(
       "corrections.csv",
       observation_header
@@ -663,7 +640,7 @@ test "the verdict follows corrections, and compares before rounding" with scenar
 }
 
 test "the verdict fails as the report does, and takes only its three groupings" with scenarios {
-  with_ledger(() => {
+  with_oslo(() => {
     for rest in ["ledger --place Olso", "nowhere", "places.csv"] {
       expect run_command("verdict {rest}").exit_code == 1
       expect run_command("verdict {rest}") == run_command("report {rest}")
@@ -676,6 +653,8 @@ test "the verdict fails as the report does, and takes only its three groupings" 
     expect run_command("report ledger --by place").exit_code == 2
   })
 }
+
+const bergen = "{place_header}Bergen,FLO,Europe/Oslo\n"
 
 // Each day's lowest, usual and highest temperature in Bergen, from 25 March 2024.
 const spring_days = [
@@ -731,22 +710,17 @@ const spring_forecasts = """
 
   """
 
-// Runs a scene that has a ledger of that week.
-fn with_gaps(scene: fn()) {
-  scenarios.run(main, autostart: false, () => {
-    write_file("places.csv", "place,station,zone\nBergen,FLO,Europe/Oslo\n")
-    write_file("forecasts.csv", spring_forecasts)
-    write_file("readings.csv", spring_readings())
-    expect output_of(
-      "run ledger --places places.csv --forecasts forecasts.csv --observations readings.csv"
-    ) == "Stored 12 new forecasts. Cases: 4 settled, 0 revised, 0 withdrawn.\n"
-
-    scene()
-  })
+fn spring() -> Batch {
+  Batch {
+    places: bergen,
+    forecasts: spring_forecasts,
+    readings: spring_readings(),
+    summary: "Stored 12 new forecasts. Cases: 4 settled, 0 revised, 0 withdrawn.\n",
+  }
 }
 
 test "no reading may be missing unless that's asked for" with scenarios {
-  with_gaps(() => {
+  with_ledger(spring(), () => {
     expect output_of("report ledger --allow-missing 0") == """
       == High temperature: mean absolute error (and bias), in °C
 
@@ -791,7 +765,7 @@ test "no reading may be missing unless that's asked for" with scenarios {
 }
 
 test "a day or a yesterday that lacks an hour is scored from the rest" with scenarios {
-  with_gaps(() => {
+  with_ledger(spring(), () => {
     expect output_of("report ledger --allow-missing 1") == """
       == High temperature: mean absolute error (and bias), in °C
 
@@ -865,7 +839,7 @@ test "a day or a yesterday that lacks an hour is scored from the rest" with scen
 }
 
 test "a late reading takes its gap's place, and a run still counts only whole days" with scenarios {
-  with_gaps(() => {
+  with_ledger(spring(), () => {
     saved = read_file_bytes("ledger")
     _ = output_of("report ledger --allow-missing 3")
     expect read_file_bytes("ledger") == saved
@@ -921,7 +895,7 @@ test "a late reading takes its gap's place, and a run still counts only whole da
 }
 
 test "only the report and the verdict allow missing hours, and only 0 to 3" with scenarios {
-  with_ledger(() => {
+  with_oslo(() => {
     for command in ["report ledger", "verdict ledger"] {
       for hours in ["4", "-1", "1.5", "one", "''", ""] {
         printed = run_command("{command} --allow-missing {hours}")
@@ -936,7 +910,7 @@ test "only the report and the verdict allow missing hours, and only 0 to 3" with
 }
 
 test "rain awaits a gap in its day or its yesterday, even if other hours were wet" with scenarios {
-  with_ledger(() => {
+  with_oslo(() => {
     (day, reason, scores) = each(
       ("2020-01-10", "a complete day of readings", "0.490 (-70.0)  1.000 (-100.0)"),
       ("2020-01-08", "the readings of the day before issue", "0.090 (+30.0)  1.000 (+100.0)"),
@@ -961,11 +935,28 @@ test "rain awaits a gap in its day or its yesterday, even if other hours were we
 }
 
 test "a closed pipe ends a report as it does other commands" with scenarios {
-  with_ledger(() => {
+  with_oslo(() => {
     process = start_command(each("report ledger", "verdict ledger"))
     process.close_output()
     expect process.wait_for_exit(1m) == 141
   })
+}
+
+// The files of a world, or of a part of one.
+fn batch_of(world: World, summary: Text, edit rng: random.Rng, towns: [Town] = Town.all) -> Batch {
+  Batch {
+    places: model.places_file(towns, edit rng),
+    forecasts: world.forecasts_file(edit rng),
+    readings: world.observations_file(edit rng),
+    summary,
+  }
+}
+
+// Returns a world that has lost about one reading in `rarity`, and the batch that loads it.
+fn world_with_gaps(rarity: Int, edit rng: random.Rng) -> (World, Batch) {
+  var world = model.random_world(edit rng)
+  world.observations.retain(_ => rng.below(rarity) > 0)
+  (world, batch_of(world, model_output.summary(World {}, world), edit rng))
 }
 
 fn expect_report_and_verdicts(world: World, focus: Focus) {
@@ -981,31 +972,26 @@ fn expect_report_and_verdicts(world: World, focus: Focus) {
 
 test "each summary, report and verdict matches the model, as rows arrive in any order" (seed: u64)
     with scenarios {
-  scenarios.run(main, autostart: false, () => {
+  on_machine(() => {
     var rng = random.new(seed), towns = Town.all.map(town => town), known = World {}
     rng.shuffle(edit towns)
     world = model.random_world(edit rng)
     for run, part in world.dealt(towns, runs: 4, edit rng) {
-      write_file("p.csv", model.places_file(towns.first_items(run + 1), edit rng))
-      write_file("f.csv", part.forecasts_file(edit rng))
-      write_file("o.csv", part.observations_file(edit rng))
       later = World {
         issues: known.issues + part.issues,
         observations: known.observations + part.observations,
       }
 
-      expect run_command("run ledger --observations o.csv --forecasts f.csv --places p.csv")
-        == CommandResult { stdout: model_output.summary(known, later) }
+      summary = model_output.summary(known, later)
+      batch = batch_of(part, summary, edit rng, towns.first_items(run + 1))
+      batch.load("--observations readings.csv --forecasts forecasts.csv --places places.csv")
       expect_report_and_verdicts(later, Focus {})
       known = later
     }
 
     // Loading it all again changes nothing.
     saved = read_file_bytes("ledger")
-    write_file("f.csv", world.forecasts_file(edit rng))
-    write_file("o.csv", world.observations_file(edit rng))
-    expect run_command("run ledger --places p.csv --forecasts f.csv --observations o.csv")
-      == summary_of("0 settled, 0 revised, 0 withdrawn")
+    batch_of(world, nothing_new, edit rng).load()
     expect read_file_bytes("ledger") == saved
 
     (town, day, ahead) = (towns[rng.below(3)], rng.between(2, 3), rng.below(3))
@@ -1017,14 +1003,9 @@ test "each summary, report and verdict matches the model, as rows arrive in any 
 
 test "each allowance matches the model, where stations drop a few hours a day" (seed: u64)
     with scenarios {
-  scenarios.run(main, autostart: false, () => {
-    var rng = random.new(seed), world = model.random_world(edit rng)
-    world.observations.retain(_ => rng.below(12) > 0)
-    write_file("p.csv", model.places_file(Town.all, edit rng))
-    write_file("f.csv", world.forecasts_file(edit rng))
-    write_file("o.csv", world.observations_file(edit rng))
-    expect output_of("run ledger --places p.csv --forecasts f.csv --observations o.csv")
-      == model_output.summary(World {}, world)
+  var rng = random.new(seed)
+  (world, batch) = world_with_gaps(rarity: 12, edit rng)
+  with_ledger(batch, () => {
     for allow_missing in 0..=3 { expect_report_and_verdicts(world, Focus { allow_missing }) }
 
     (town, day, ahead) = (Town.all[rng.below(3)], rng.between(2, 3), rng.below(3))
@@ -1043,13 +1024,9 @@ fn rain_answers(focus: Focus) -> List<List<Text>> {
 }
 
 test "no answer about rain depends on the allowance" (seed: u64) with scenarios {
-  scenarios.run(main, autostart: false, () => {
-    var rng = random.new(seed), world = model.random_world(edit rng)
-    world.observations.retain(_ => rng.below(40) > 0)
-    write_file("p.csv", model.places_file(Town.all, edit rng))
-    write_file("f.csv", world.forecasts_file(edit rng))
-    write_file("o.csv", world.observations_file(edit rng))
-    _ = output_of("run ledger --places p.csv --forecasts f.csv --observations o.csv")
+  var rng = random.new(seed)
+  (_, batch) = world_with_gaps(rarity: 40, edit rng)
+  with_ledger(batch, () => {
     strict = rain_answers(Focus {})
     for allow_missing in 0..=3 { expect rain_answers(Focus { allow_missing }) == strict }
   })
@@ -1090,22 +1067,17 @@ const june_forecasts = """
 
   """
 
-// Runs a scene that has a ledger of those days.
-fn with_june(scene: fn()) {
-  scenarios.run(main, autostart: false, () => {
-    write_file("places.csv", "place,station,zone\nBergen,FLO,Europe/Oslo\n")
-    write_file("forecasts.csv", june_forecasts)
-    write_file("readings.csv", june_readings())
-    expect output_of(
-      "run ledger --places places.csv --forecasts forecasts.csv --observations readings.csv"
-    ) == "Stored 8 new forecasts. Cases: 3 settled, 0 revised, 0 withdrawn.\n"
-
-    scene()
-  })
+fn june() -> Batch {
+  Batch {
+    places: bergen,
+    forecasts: june_forecasts,
+    readings: june_readings(),
+    summary: "Stored 8 new forecasts. Cases: 3 settled, 0 revised, 0 withdrawn.\n",
+  }
 }
 
 test "an allowance scores a day's temperatures, while its rain awaits every hour" with scenarios {
-  with_june(() => {
+  with_ledger(june(), () => {
     expect output_of("report ledger --allow-missing 3") == """
       == High temperature: mean absolute error (and bias), in °C
 
@@ -1156,7 +1128,7 @@ fn ditto(file: Str, line: Int) -> CommandResult {
 }
 
 test "ditto marks refuse a run, so that they neither mix two rows nor lose one" with scenarios {
-  with_june(() => {
+  with_ledger(june(), () => {
     saved = read_file_bytes("ledger")
     write_file(
       "ditto.csv",
@@ -1180,7 +1152,7 @@ test "ditto marks refuse a run, so that they neither mix two rows nor lose one" 
 }
 
 test "other quoted notes load, even over several lines" with scenarios {
-  with_june(() => {
+  with_ledger(june(), () => {
     write_file(
       "mended.csv",
       noted_header
@@ -1206,7 +1178,7 @@ fn below_its_low(file: Str, line: Int) -> CommandResult {
 }
 
 test "a high below its low isn't stored, so the mended row loads" with scenarios {
-  with_june(() => {
+  with_ledger(june(), () => {
     saved = read_file_bytes("ledger")
     start = "{noted_header}{noted_forecast}Bergen,2024-06-06,edited,2024-06-03T12:00:00Z,"
     write_file("swapped.csv", "{start},9,18,\n")
@@ -1219,7 +1191,7 @@ test "a high below its low isn't stored, so the mended row loads" with scenarios
   })
 }
 
-// The automatic forecast of `with_ledger`, and an edit with a high of 4 and a low of 9.5, as they
+// The automatic forecast of `with_oslo`, and an edit with a high of 4 and a low of 9.5, as they
 // were saved before that was refused.
 const ledger_with_high_below_low =
   "822c2f9a4762444f736c6f831b24f049dfd962195f47823f421df481050ea104d0252084c38f46ca0019f401"
@@ -1227,7 +1199,7 @@ const ledger_with_high_below_low =
     + "44454e474d4b4575726f70652f4f736c6f6244454e474d813b9f60e8a72942"
 
 test "a stored high below its low is still scored, and can be loaded again" with scenarios {
-  with_ledger(() => {
+  with_oslo(() => {
     write_file("ledger", codec.from_hex(ledger_with_high_below_low) else panic("it's hex"))
     start = "Oslo,2020-01-10,edited,2020-01-09T07:00:00Z"
     write_file("again.csv", "{named_header}{start},4,9.5,,\n{start},4,9.5,,Ann\n")
@@ -1252,7 +1224,7 @@ test "a stored high below its low is still scored, and can be loaded again" with
 }
 
 test "a reading that's still in the future is refused" with scenarios {
-  with_june(() => {
+  with_ledger(june(), () => {
     saved = read_file_bytes("ledger")
     reported = each(at("2124-06-07T09:00:00Z"), Clock.now() + 1s)
     write_file("ahead.csv", "{observation_header}FLO,2024-06-06T12:00:00Z,{reported},12,0.8\n")
