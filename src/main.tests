@@ -11,7 +11,9 @@ import ./clutter { cluttered }
 import ./model { Town, World }
 import ./model_output { Focus }
 import ./model_verdict
-import ./samples { at, forecast_header, named_header, observation_header, place_header }
+import ./samples {
+  at, forecast_header, named_header, observation_header, place_header, readings_file,
+}
 import ./scenes/commands { Batch, nothing_new, output_of, refusal, summary_of, with_ledger }
 
 // Runs a scene on a simulated machine that has the real main, and no files.
@@ -19,13 +21,7 @@ pub fn on_machine(scene: fn()) { scenarios.run(main, autostart: false, scene) }
 
 // 8 to 10 January 2020 in Oslo, which were dry and 2 degrees throughout.
 fn three_days() -> Text {
-  var text: Text = observation_header
-  for hour in 1..=72 {
-    end = at("2020-01-08T00:00:00+01:00") + 1h * hour
-    text.add("ENGM,{end},{end},2,0\n")
-  }
-
-  text
+  readings_file("ENGM", "2020-01-08T01:00:00+01:00", hours: 72, _ => "2,0")
 }
 
 // Runs a scene that has a ledger with one edited forecast, which is waiting for weather.csv.
@@ -307,15 +303,13 @@ const bergen_forecast = "Bergen,2024-06-03,automatic,2024-06-02T06:00:00Z,15,8,7
 
 // 1 and 3 June 2024 in Bergen, with no line break after the last hour's rain of 0.8 mm.
 fn bergen_readings(line_break: Str) -> Text {
-  var lines: List<Text> = [observation_header.trim()]
-  for (date, low) in [("2024-06-01", 9), ("2024-06-03", 10)] {
-    for hour in 1..=24 {
-      end = at("{date}T00:00:00Z") + 1h * hour
-      lines.push("FLO,{end},{end},{if hour == 14 { low + 4 } else { low }},0")
-    }
-  }
+  text = readings_file("FLO", "2024-06-01T01:00:00Z", hours: 72, hour => {
+    if hour / 24 == 1 { return none }
+    low = if hour < 24 { 9 } else { 10 }
+    "{if hour % 24 == 13 { low + 4 } else { low }},{if hour == 71 { "0.8" } else { "0" }}"
+  })
 
-  lines.join(line_break) + ".8"
+  text.lines().join(line_break)
 }
 
 test "a forecast that was cut short isn't stored, so the whole one loads" with scenarios {
@@ -338,7 +332,7 @@ test "readings that were cut short don't make a wet day dry" with scenarios {
     write_file("places.csv", bergen_in_utc)
     write_file("whole.csv", "{forecast_header}{bergen_forecast}\n")
     expect run_command("run ledger --places places.csv --forecasts whole.csv").exit_code == 0
-    for lost in [".8", "T00:00:00Z,10,0.8"] {
+    for lost in ["", ".8", "T00:00:00Z,10,0.8"] {
       write_file("cut.csv", bergen_readings("\n").trim_suffix(lost))
       expect run_command("run ledger --observations cut.csv") == cut_short("cut.csv", line: 49)
     }
@@ -539,15 +533,11 @@ fn trial_forecasts() -> List<(Text, Text)> {
 
 // Each day's high is 6 degrees, and it rains on every other Sunday.
 fn trial_readings() -> Text {
-  var text: Text = observation_header
-  for hour in 0..38 * 24 {
-    end = at("2021-12-10T00:00:00Z") + 1h * hour
+  readings_file("FLO", "2021-12-10T00:00:00Z", hours: 38 * 24, hour => {
     degrees = if hour % 24 == 13 { 6 } else { 2 }
     rain = if hour % (14 * 24) == 2 * 24 + 5 { 1 } else { 0 }
-    text.add("FLO,{end},{end},{degrees},{rain}\n")
-  }
-
-  text
+    "{degrees},{rain}"
+  })
 }
 
 // The trial season, without its forecasters' names.
@@ -672,10 +662,9 @@ const spring_days = [
 fn spring_readings() -> Text {
   absent = ["27T14", "28T04", "28T20"]
   blank = ["28T10", "29T00", "29T01", "29T02", "29T03"]
-  var text: Text = observation_header
-  for hour in 0..6 * 24 + 21 {
+  readings_file("FLO", "2024-03-25T00:00:00Z", hours: 6 * 24 + 21, hour => {
     when = "{25 + hour / 24}T{(hour % 24).zero_pad(2)}"
-    if absent.has(when) { continue }
+    if absent.has(when) { return none }
     (low, usual, high) = spring_days[hour / 24]
     degrees = match hour % 24 {
       4 => low
@@ -685,12 +674,9 @@ fn spring_readings() -> Text {
       else => usual
     }
 
-    end = "2024-03-{when}:00:00Z"
     temperature: Text = if blank.has(when) { "" } else { "{degrees}" }
-    text.add("FLO,{end},{end},{temperature},{if when == "29T09" { "1.5" } else { "0" }}\n")
-  }
-
-  text
+    "{temperature},{if when == "29T09" { "1.5" } else { "0" }}"
+  })
 }
 
 const spring_forecasts = """
@@ -1035,23 +1021,18 @@ test "no answer about rain depends on the allowance" (seed: u64) with scenarios 
 // 1 to 6 June 2024 in Bergen. It rained on the 3rd, which lacks a row, and on the 5th. An hour's
 // rain is blank on the 4th.
 fn june_readings() -> Text {
-  var text: Text = observation_header
-  for day, (low, high) in [(8, 15), (9, 16), (10, 14), (7, 17), (11, 13), (8, 18)] {
-    for hour in -1..23 {
-      if (day, hour) == (2, 19) { continue }
-      end = at("2024-06-01T00:00:00Z") + 1h * (24 * day + hour)
-      degrees = if hour == 3 { low } else if hour == 13 { high } else { 12 }
-      rain = match (day, hour) {
-        (2, 8) | (4, 8) => "1.5"
-        (3, 19) => ""
-        else => "0"
-      }
-
-      text.add("FLO,{end},{end},{degrees},{rain}\n")
+  extremes = [(8, 15), (9, 16), (10, 14), (7, 17), (11, 13), (8, 18)]
+  readings_file("FLO", "2024-06-01T01:00:00+02:00", hours: 6 * 24, offset => {
+    (day, hour) = (offset / 24 + 1, offset % 24)
+    (low, high) = extremes[day - 1]
+    degrees = if hour == 4 { low } else if hour == 14 { high } else { 12 }
+    match (day, hour) {
+      (3, 9) | (5, 9) => "{degrees},1.5"
+      (3, 20) => none
+      (4, 20) => "{degrees},"
+      else => "{degrees},0"
     }
-  }
-
-  text
+  })
 }
 
 const june_forecasts = """

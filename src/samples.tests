@@ -15,6 +15,19 @@ pub fn at(text: Str) -> Moment { time.parse(text) else panic("not a time") }
 pub fn on(text: Str) -> Date { Date.parse(text) else panic("not a date") }
 pub fn zone_named(name: Str) -> Zone { tzdata.load(name) else panic("not a zone") }
 
+// Returns a file of readings, of which the first ends at `first_end`. `cells` takes an hour's
+// offset from that one, and returns its temperature and rain as in "2,0.5", or none to leave out
+// its row.
+pub fn readings_file(station: Str, first_end: Str, hours: Int, cells: fn(Int) -> Text?) -> Text {
+  var text: Text = observation_header
+  for offset in 0..hours {
+    end = zone.format("%FT%TZ", at(first_end) + 1h * offset)
+    if cells(offset) is some(values) { text.add("{station},{end},{end},{values}\n") }
+  }
+
+  text
+}
+
 fn said(value: Value) -> Prediction { Prediction { issued: Moment.epoch(), value } }
 
 pub fn case_of(automatic: Value, edited: Value?, yesterday: Value, observed: Value) -> Case {
