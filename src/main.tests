@@ -3,8 +3,7 @@ import bytes
 import codec
 import random
 import server/scenarios {
-  CommandResult, check_all_or_nothing, check_concurrent, read_file_bytes, run_command,
-  start_command, write_file,
+  check_all_or_nothing, check_concurrent, read_file_bytes, run_command, start_command, write_file,
 }
 import time
 import ./clutter { cluttered }
@@ -14,7 +13,9 @@ import ./model_verdict
 import ./samples {
   at, forecast_header, named_header, observation_header, place_header, readings_file,
 }
-import ./scenes/commands { Batch, nothing_new, output_of, refusal, summary_of, with_ledger }
+import ./scenes/commands {
+  Batch, expect_refused, expect_untouched, output_of, refusal, summary, with_ledger,
+}
 
 // Runs a scene on a simulated machine that has the real main, and no files.
 pub fn on_machine(scene: fn()) { scenarios.run(main, autostart: false, scene) }
@@ -31,7 +32,7 @@ fn with_oslo(scene: fn()) {
     forecasts: forecast_header
       + "Oslo,2020-01-10,automatic,2020-01-09T06:00:00Z,5,0,30\n"
       + "Oslo,2020-01-10,edited,2020-01-09T07:00:00Z,3,,60\n",
-    summary: "Stored 2 new forecasts. Cases: 0 settled, 0 revised, 0 withdrawn.\n",
+    summary: summary(stored: 2),
   }
 
   with_ledger(batch, () => {
@@ -45,35 +46,33 @@ fn with_oslo(scene: fn()) {
 
 test "cases are settled, revised and withdrawn as readings arrive" with scenarios {
   with_oslo(() => {
-    expect run_command("run ledger --observations weather.csv")
-      == summary_of("3 settled, 0 revised, 0 withdrawn")
-    expect run_command("run ledger --observations wet.csv")
-      == summary_of("0 settled, 1 revised, 0 withdrawn")
-    expect run_command("run ledger --forecasts forecasts.csv --observations weather.csv")
-      == summary_of("0 settled, 0 revised, 0 withdrawn")
-    expect run_command("run ledger --observations blank.csv")
-      == summary_of("0 settled, 0 revised, 1 withdrawn")
+    expect output_of("run ledger --observations weather.csv") == summary(settled: 3)
+    expect output_of("run ledger --observations wet.csv") == summary(revised: 1)
+    expect output_of("run ledger --forecasts forecasts.csv --observations weather.csv") == summary()
+    expect output_of("run ledger --observations blank.csv") == summary(withdrawn: 1)
   })
 }
 
 test "a run that's refused stores nothing" with scenarios {
   with_oslo(() => {
-    saved = read_file_bytes("ledger")
     write_file("bad.csv", three_days() + "ENGM,2020-01-11T01:00:00Z,2020-01-11T01:00:00Z,2,-1\n")
-    expect run_command("run ledger --observations bad.csv")
-      == refusal("bad.csv: line 74: rain_mm: must be from 0 to 500 millimeters")
-    expect run_command("run ledger --observations weather.csv --observations nowhere.csv")
-      == refusal("nowhere.csv: no such file or folder")
+    expect_refused(
+      "run ledger --observations bad.csv",
+      "bad.csv: line 74: rain_mm: must be from 0 to 500 millimeters",
+    )
+    expect_refused(
+      "run ledger --observations weather.csv --observations nowhere.csv",
+      "nowhere.csv: no such file or folder",
+    )
     write_file("more.csv", "{place_header}Bergen,ENBR,Europe/Oslo\n")
     write_file("clash.csv", "{forecast_header}Oslo,2020-01-10,edited,2020-01-09T07:00:00Z,4,,60\n")
-    expect run_command(
-      "run ledger --places more.csv --forecasts clash.csv --observations weather.csv"
+    expect_refused(
+      "run ledger --places more.csv --forecasts clash.csv --observations weather.csv",
+      "clash.csv: line 2: a different forecast has the same place, date, source and issue time",
     )
-      == refusal(
-        "clash.csv: line 2: a different forecast has the same place, date, source and issue time"
-      )
-    expect run_command("run ledger --weather weather.csv").exit_code == 2
-    expect read_file_bytes("ledger") == saved
+    expect_untouched("ledger", () => {
+      expect run_command("run ledger --weather weather.csv").exit_code == 2
+    })
   })
 }
 
@@ -84,10 +83,11 @@ test "a damaged ledger, or another file, is left alone" with scenarios {
     write_file("ledger", damaged)
     write_file("empty", "")
     for name in ["ledger", "empty", "weather.csv"] {
-      contents = read_file_bytes(name)
-      expect run_command("run {name}")
-        == refusal("the ledger is damaged, or isn't one that this version can read")
-      expect read_file_bytes(name) == contents
+      expect_refused(
+        "run {name}",
+        "the ledger is damaged, or isn't one that this version can read",
+        ledger: name,
+      )
     }
   })
 }
@@ -107,9 +107,9 @@ test "two runs at once act as if one came after the other" with scenarios {
 
 test "the report scores a corrected day once" with scenarios {
   with_oslo(() => {
-    _ = run_command("run ledger --observations weather.csv")
-    _ = run_command("run ledger --observations wet.csv")
-    expect run_command("report ledger").stdout == """
+    expect output_of("run ledger --observations weather.csv") == summary(settled: 3)
+    expect output_of("run ledger --observations wet.csv") == summary(revised: 1)
+    expect output_of("report ledger") == """
       == High temperature: mean absolute error (and bias), in °C
 
       Forecasts that were edited
@@ -139,35 +139,35 @@ test "the report scores a corrected day once" with scenarios {
 
 test "a report can be narrowed to a place and dates" with scenarios {
   with_oslo(() => {
-    expect run_command("report ledger --place Oslo --from 2020-01-10 --to 2020-01-10").stdout
+    expect output_of("report ledger --place Oslo --from 2020-01-10 --to 2020-01-10")
         .count("awaiting a complete day")
       == 3
-    expect run_command("report ledger --from 2020-01-11").stdout.count("No predictions.") == 3
-    expect run_command("report ledger --to 2020-01-09").stdout.count("No predictions.") == 3
+    expect output_of("report ledger --from 2020-01-11").count("No predictions.") == 3
+    expect output_of("report ledger --to 2020-01-09").count("No predictions.") == 3
     expect run_command("report ledger --from 2020-01-11 --to 2020-01-10").exit_code == 2
-    expect run_command("report ledger --place Olso")
-      == refusal("the ledger has no place named Olso")
-    expect run_command("report nowhere") == refusal("nowhere: no such file or folder")
+    expect_refused("report ledger --place Olso", "the ledger has no place named Olso")
+    expect_refused("report nowhere", "nowhere: no such file or folder")
   })
 }
 
 test "the days show what's missing" with scenarios {
   with_oslo(() => {
-    expect run_command("days ledger Oslo").stdout == """
+    expect output_of("days ledger Oslo") == """
       date        hours  high °C  low °C  rain mm  incomplete hours
       2020-01-08     24        -       -        -  24, the first ending 2020-01-08T00:00:00Z
       2020-01-10     24        -       -        -  24, the first ending 2020-01-10T00:00:00Z
 
       """
-    _ = run_command("run ledger --observations blank.csv --observations weather.csv")
-    expect run_command("days ledger Oslo").stdout == """
+    expect output_of("run ledger --observations blank.csv --observations weather.csv")
+      == summary(settled: 2)
+    expect output_of("days ledger Oslo") == """
       date        hours  high °C  low °C    rain mm  incomplete hours
       2020-01-08     24     2.00    2.00  0.000 dry  none
       2020-01-09     24     2.00    2.00  0.000 dry  none
       2020-01-10     24     2.00    2.00          -  1, the first ending 2020-01-10T12:00:00Z
 
       """
-    expect run_command("days ledger ' '") == refusal("the ledger has no place named  ")
+    expect_refused("days ledger ' '", "the ledger has no place named  ")
   })
 }
 
@@ -193,9 +193,9 @@ test "times at the ends of the calendar don't stop any command" with scenarios {
 
 test "chances of rain can be judged at one number of days ahead" with scenarios {
   with_oslo(() => {
-    _ = run_command("run ledger --observations weather.csv")
-    expect run_command("report ledger --ahead 1") == run_command("report ledger")
-    expect run_command("report ledger --ahead 2").stdout.count("No predictions.") == 3
+    expect output_of("run ledger --observations weather.csv") == summary(settled: 3)
+    expect output_of("report ledger --ahead 1") == output_of("report ledger")
+    expect output_of("report ledger --ahead 2").count("No predictions.") == 3
   })
 }
 
@@ -205,23 +205,21 @@ test "a table of one line has no total" with scenarios {
       "midnight.csv",
       "{forecast_header}Oslo,2020-01-10,automatic,2020-01-09T23:00:00Z,4,,\n",
     )
-    expect run_command("run ledger --forecasts midnight.csv --observations weather.csv").exit_code
-      == 0
-    expect not run_command("report ledger").stdout.contains(" all ")
+    expect output_of("run ledger --forecasts midnight.csv --observations weather.csv")
+      == summary(stored: 1, settled: 4)
+    expect not output_of("report ledger").contains(" all ")
   })
 }
 
 test "amending a place's zone rescores its history" with scenarios {
   with_oslo(() => {
-    _ = run_command("run ledger --observations weather.csv")
+    expect output_of("run ledger --observations weather.csv") == summary(settled: 3)
     write_file("utc.csv", "{place_header}Oslo,ENGM,UTC\n")
     expect run_command("run ledger --places utc.csv").stderr.contains("--amend-places")
 
     // The readings stop an hour before 10 January ends in UTC.
-    expect run_command("run ledger --places utc.csv --amend-places")
-      == summary_of("0 settled, 0 revised, 3 withdrawn")
-    expect run_command("run ledger --places places.csv --amend-places")
-      == summary_of("3 settled, 0 revised, 0 withdrawn")
+    expect output_of("run ledger --places utc.csv --amend-places") == summary(withdrawn: 3)
+    expect output_of("run ledger --places places.csv --amend-places") == summary(settled: 3)
   })
 }
 
@@ -229,17 +227,13 @@ const contradiction = "an earlier row of this run gives this place another stati
 
 test "two towns of one name aren't merged, and amending isn't offered as the cure" with scenarios {
   with_oslo(() => {
-    saved = read_file_bytes("ledger")
     write_file(
       "towns.csv",
       "{place_header}Portland,KPDX,America/Los_Angeles\nPortland,KPWM,America/New_York\n",
     )
     for flag in [" --amend-places", ""] {
-      expect run_command("run ledger --places towns.csv{flag}")
-        == refusal("towns.csv: line 3: {contradiction}")
+      expect_refused("run ledger --places towns.csv{flag}", "towns.csv: line 3: {contradiction}")
     }
-
-    expect read_file_bytes("ledger") == saved
   })
 }
 
@@ -292,10 +286,8 @@ test "a run makes all its rows of places true, or none" (listings: Listings, may
   })
 }
 
-fn cut_short(file: Str, line: Int) -> CommandResult {
-  refusal(
-    "{file}: line {line}: the file may have been cut short; if it's whole, add a line break at its end"
-  )
+fn cut_short(file: Str, line: Int) -> Text {
+  "{file}: line {line}: the file may have been cut short; if it's whole, add a line break at its end"
 }
 
 const bergen_in_utc = "{place_header}Bergen,FLO,UTC\n"
@@ -316,14 +308,13 @@ test "a forecast that was cut short isn't stored, so the whole one loads" with s
   on_machine(() => {
     write_file("places.csv", bergen_in_utc)
     write_file("cut.csv", forecast_header + bergen_forecast.trim_suffix(each("0", "70")))
-    expect run_command("run ledger --places places.csv --forecasts cut.csv")
-      == cut_short("cut.csv", line: 2)
-    expect read_file_bytes("ledger") is none
+    expect_refused(
+      "run ledger --places places.csv --forecasts cut.csv",
+      cut_short("cut.csv", line: 2),
+    )
 
     write_file("whole.csv", "{forecast_header}{bergen_forecast}\n")
-    expect run_command("run ledger --places places.csv --forecasts whole.csv") == CommandResult {
-      stdout: "Stored 1 new forecast. Cases: 0 settled, 0 revised, 0 withdrawn.\n",
-    }
+    expect output_of("run ledger --places places.csv --forecasts whole.csv") == summary(stored: 1)
   })
 }
 
@@ -331,16 +322,15 @@ test "readings that were cut short don't make a wet day dry" with scenarios {
   on_machine(() => {
     write_file("places.csv", bergen_in_utc)
     write_file("whole.csv", "{forecast_header}{bergen_forecast}\n")
-    expect run_command("run ledger --places places.csv --forecasts whole.csv").exit_code == 0
+    expect output_of("run ledger --places places.csv --forecasts whole.csv") == summary(stored: 1)
     for lost in ["", ".8", "T00:00:00Z,10,0.8"] {
       write_file("cut.csv", bergen_readings("\n").trim_suffix(lost))
-      expect run_command("run ledger --observations cut.csv") == cut_short("cut.csv", line: 49)
+      expect_refused("run ledger --observations cut.csv", cut_short("cut.csv", line: 49))
     }
 
     write_file("readings.csv", bergen_readings("\r\n") + "\r\n  ")
-    expect run_command("run ledger --observations readings.csv")
-      == summary_of("3 settled, 0 revised, 0 withdrawn")
-    expect run_command("report ledger").stdout == """
+    expect output_of("run ledger --observations readings.csv") == summary(settled: 3)
+    expect output_of("report ledger") == """
       == High temperature: mean absolute error (and bias), in °C
 
       Forecasts that were left alone
@@ -371,19 +361,18 @@ test "places are cut short without a whole line break, even after their headings
   on_machine(() => {
     (text, line) = each(("place,station,zone", 1), (bergen_in_utc.trim(), 2))
     write_file("places.csv", text + each("", " ", "\r"))
-    expect run_command("run ledger --places places.csv") == cut_short("places.csv", line)
-    expect read_file_bytes("ledger") is none
+    expect_refused("run ledger --places places.csv", cut_short("places.csv", line))
   })
 }
 
 test "a cut inside a letter is told from a file in another encoding" with scenarios {
   on_machine(() => {
     write_file("cut.csv", concat([bergen_in_utc, "Å".bytes[..1]]))
-    expect run_command("run ledger --places cut.csv") == cut_short("cut.csv", line: 3)
+    expect_refused("run ledger --places cut.csv", cut_short("cut.csv", line: 3))
 
     latin_1: List<u8> = [0xc5]
     write_file("latin.csv", concat([bergen_in_utc, latin_1, "lesund,ENAL,UTC\n"]))
-    expect run_command("run ledger --places latin.csv") == refusal("latin.csv: it isn't UTF-8 text")
+    expect_refused("run ledger --places latin.csv", "latin.csv: it isn't UTF-8 text")
   })
 }
 
@@ -393,9 +382,7 @@ test "a cut between two rows isn't noticed, and the whole file adds the rest" wi
     for date in ["2020-01-11", "2020-01-12"] {
       text.add("Oslo,{date},automatic,2020-01-09T06:00:00Z,5,0,30\n")
       write_file("growing.csv", text)
-      expect run_command("run ledger --forecasts growing.csv") == CommandResult {
-        stdout: "Stored 1 new forecast. Cases: 0 settled, 0 revised, 0 withdrawn.\n",
-      }
+      expect output_of("run ledger --forecasts growing.csv") == summary(stored: 1)
     }
   })
 }
@@ -437,7 +424,7 @@ test "wherever a file is cut, only whole rows are stored, and the whole file the
       printed = run_command(load)
       cut_lines = whole.bytes[..size].split('\n').map(line => line.utf8_lossy())
       if cut_lines.last() is some(last) and not last.is_blank() {
-        expect printed == cut_short("file.csv", line: cut_lines.size)
+        expect printed == refusal(cut_short("file.csv", line: cut_lines.size))
       }
 
       stored = read_file_bytes("ledger") else panic("it was saved")
@@ -464,8 +451,8 @@ fn write_named_edit(name: Str) {
   )
 }
 
-fn handed_off(file: Str, line: Int) -> CommandResult {
-  refusal("{file}: line {line}: this edit already belongs to another forecaster")
+fn handed_off(file: Str, line: Int) -> Text {
+  "{file}: line {line}: this edit already belongs to another forecaster"
 }
 
 // The forecasts of `with_oslo` and the reading in wet.csv, as they were saved before edits had
@@ -479,27 +466,25 @@ const ledger_before_names =
 test "an old ledger's edit takes a name for good, and nothing else changes" with scenarios {
   with_oslo(() => {
     write_file("ledger", codec.from_hex(ledger_before_names) else panic("it's hex"))
-    expect run_command("run ledger --observations weather.csv")
-      == summary_of("3 settled, 0 revised, 0 withdrawn")
-    printed = (run_command("report ledger"), run_command("days ledger Oslo"))
+    expect output_of("run ledger --observations weather.csv") == summary(settled: 3)
+    printed = (output_of("report ledger"), output_of("days ledger Oslo"))
 
     for name in ["Ann", "Bo"] { write_named_edit(name) }
     for file in ["Ann.csv", "Ann.csv", "forecasts.csv"] {
-      expect run_command("run ledger --forecasts {file}")
-        == summary_of("0 settled, 0 revised, 0 withdrawn")
-      expect run_command("run ledger --forecasts Bo.csv") == handed_off("Bo.csv", line: 2)
-      expect (run_command("report ledger"), run_command("days ledger Oslo")) == printed
+      expect output_of("run ledger --forecasts {file}") == summary()
+      expect_refused("run ledger --forecasts Bo.csv", handed_off("Bo.csv", line: 2))
+      expect (output_of("report ledger"), output_of("days ledger Oslo")) == printed
     }
   })
 }
 
 test "a run that gives an edit two names stores neither" with scenarios {
   with_oslo(() => {
-    saved = read_file_bytes("ledger")
     for name in ["Ann", "Bo"] { write_named_edit(name) }
-    expect run_command("run ledger --forecasts Ann.csv --forecasts Bo.csv")
-      == handed_off("Bo.csv", line: 2)
-    expect read_file_bytes("ledger") == saved
+    expect_refused(
+      "run ledger --forecasts Ann.csv --forecasts Bo.csv",
+      handed_off("Bo.csv", line: 2),
+    )
   })
 }
 
@@ -546,7 +531,7 @@ fn trial() -> Batch {
     places: "{place_header}Bergen,FLO,Europe/Oslo\nAskøy,FLO,Europe/Oslo\n",
     forecasts: forecast_header + trial_forecasts().map(((row, _)) => "{row}\n").join(""),
     readings: trial_readings(),
-    summary: "Stored 23 new forecasts. Cases: 21 settled, 0 revised, 0 withdrawn.\n",
+    summary: summary(stored: 23, settled: 21),
   }
 }
 
@@ -570,8 +555,7 @@ test "a case belongs to whoever made its scored edit" with scenarios {
   with_ledger(trial(), () => {
     named_rows = trial_forecasts().map(((row, name)) => "{row},{name}\n")
     write_file("named.csv", named_header + named_rows.join(""))
-    expect run_command("run ledger --forecasts named.csv --forecasts forecasts.csv")
-      == summary_of("0 settled, 0 revised, 0 withdrawn")
+    expect output_of("run ledger --forecasts named.csv --forecasts forecasts.csv") == summary()
     write_file(
       "renamed.csv",
       named_header
@@ -579,7 +563,7 @@ test "a case belongs to whoever made its scored edit" with scenarios {
         + "Askøy,2021-12-27,edited,2021-12-25T07:00:00Z,4,,10,Bo\n"
         + "Bergen,2021-12-12,edited,2021-12-11T09:00:00Z,,,30,Ann\n",
     )
-    expect run_command("run ledger --forecasts renamed.csv") == handed_off("renamed.csv", line: 4)
+    expect_refused("run ledger --forecasts renamed.csv", handed_off("renamed.csv", line: 4))
     expect output_of("verdict ledger --by forecaster") == """
       element  forecaster  cases  weeks    gain  margin  verdict
       high     Ann             6      6   +1.67    1.67  unclear
@@ -613,8 +597,8 @@ test "the verdict follows corrections, and compares before rounding" with scenar
         + "FLO,2021-12-12T13:00:00Z,2021-12-14T13:00:00Z,6.01,0\n"
         + "FLO,2022-01-16T00:00:00Z,2022-01-18T00:00:00Z,2,\n",
     )
-    expect run_command("run ledger --observations corrections.csv")
-      == summary_of("0 settled, 1 revised, 1 withdrawn")
+    expect output_of("run ledger --observations corrections.csv")
+      == summary(revised: 1, withdrawn: 1)
     expect output_of("verdict ledger --by place") == """
       element  place   cases  weeks    gain  margin  verdict
       high     Askøy       1      1   -1.00       -  too few
@@ -701,7 +685,7 @@ fn spring() -> Batch {
     places: bergen,
     forecasts: spring_forecasts,
     readings: spring_readings(),
-    summary: "Stored 12 new forecasts. Cases: 4 settled, 0 revised, 0 withdrawn.\n",
+    summary: summary(stored: 12, settled: 4),
   }
 }
 
@@ -826,9 +810,7 @@ test "a day or a yesterday that lacks an hour is scored from the rest" with scen
 
 test "a late reading takes its gap's place, and a run still counts only whole days" with scenarios {
   with_ledger(spring(), () => {
-    saved = read_file_bytes("ledger")
-    _ = output_of("report ledger --allow-missing 3")
-    expect read_file_bytes("ledger") == saved
+    expect_untouched("ledger", () => { _ = output_of("report ledger --allow-missing 3") })
 
     write_file(
       "late.csv",
@@ -836,8 +818,7 @@ test "a late reading takes its gap's place, and a run still counts only whole da
         + "FLO,2024-03-27T14:00:00Z,2024-03-31T23:00:00Z,11,0\n"
         + "FLO,2024-03-29T00:00:00Z,2024-03-31T23:00:00Z,4,0\n",
     )
-    expect run_command("run ledger --observations late.csv")
-      == summary_of("4 settled, 0 revised, 0 withdrawn")
+    expect output_of("run ledger --observations late.csv") == summary(settled: 4)
     expect output_of("report ledger --allow-missing 3") == """
       == High temperature: mean absolute error (and bias), in °C
 
@@ -903,19 +884,20 @@ test "rain awaits a gap in its day or its yesterday, even if other hours were we
     )
     correction = "2020-01-12T00:00:00Z,2"
     write_file("gap.csv", "{observation_header}ENGM,{day}T12:00:00Z,{correction},\n")
-    _ = output_of("run ledger --observations weather.csv --observations gap.csv")
+    expect output_of("run ledger --observations weather.csv --observations gap.csv")
+      == summary(settled: 2)
     expect output_of("report ledger --allow-missing 3")
       .ends_with("points)\n\nPredictions that aren't scored\n  2 awaiting {reason}\n")
 
     write_file("shower.csv", "{observation_header}ENGM,{day}T13:00:00Z,{correction},0.2\n")
-    _ = output_of("run ledger --observations shower.csv")
+    expect output_of("run ledger --observations shower.csv") == summary()
     for option in ["", " --allow-missing 1"] {
       expect output_of("report ledger{option}")
         .ends_with("points)\n\nPredictions that aren't scored\n  2 awaiting {reason}\n")
     }
 
     write_file("filled.csv", "{observation_header}ENGM,{day}T12:00:00Z,2020-01-13T00:00:00Z,2,0\n")
-    _ = output_of("run ledger --observations filled.csv")
+    expect output_of("run ledger --observations filled.csv") == summary(settled: 1)
     expect output_of("report ledger --allow-missing 1").contains(scores)
   })
 }
@@ -929,12 +911,12 @@ test "a closed pipe ends a report as it does other commands" with scenarios {
 }
 
 // The files of a world, or of a part of one.
-fn batch_of(world: World, summary: Text, edit rng: random.Rng, towns: [Town] = Town.all) -> Batch {
+fn batch_of(world: World, printed: Text, edit rng: random.Rng, towns: [Town] = Town.all) -> Batch {
   Batch {
     places: model.places_file(towns, edit rng),
     forecasts: world.forecasts_file(edit rng),
     readings: world.observations_file(edit rng),
-    summary,
+    summary: printed,
   }
 }
 
@@ -968,17 +950,16 @@ test "each summary, report and verdict matches the model, as rows arrive in any 
         observations: known.observations + part.observations,
       }
 
-      summary = model_output.summary(known, later)
-      batch = batch_of(part, summary, edit rng, towns.first_items(run + 1))
+      batch =
+        batch_of(part, model_output.summary(known, later), edit rng, towns.first_items(run + 1))
       batch.load("--observations readings.csv --forecasts forecasts.csv --places places.csv")
       expect_report_and_verdicts(later, Focus {})
       known = later
     }
 
     // Loading it all again changes nothing.
-    saved = read_file_bytes("ledger")
-    batch_of(world, nothing_new, edit rng).load()
-    expect read_file_bytes("ledger") == saved
+    again = batch_of(world, summary(), edit rng)
+    expect_untouched("ledger", () => again.load())
 
     (town, day, ahead) = (towns[rng.below(3)], rng.between(2, 3), rng.below(3))
     for focus in [Focus { town }, Focus { day }, Focus { ahead }, Focus { town, day, ahead }] {
@@ -1053,7 +1034,7 @@ fn june() -> Batch {
     places: bergen,
     forecasts: june_forecasts,
     readings: june_readings(),
-    summary: "Stored 8 new forecasts. Cases: 3 settled, 0 revised, 0 withdrawn.\n",
+    summary: summary(stored: 8, settled: 3),
   }
 }
 
@@ -1104,13 +1085,12 @@ test "an allowance scores a day's temperatures, while its rain awaits every hour
 const noted_header = "place,date,source,issued,note,high_c,low_c,rain_percent\n"
 const noted_forecast = "Bergen,2024-06-04,automatic,2024-06-03T11:00:00Z,front,16,8,20\n"
 
-fn ditto(file: Str, line: Int) -> CommandResult {
-  refusal("{file}: line {line}: a quote isn't closed on its line, and may be a ditto mark")
+fn ditto(file: Str, line: Int) -> Text {
+  "{file}: line {line}: a quote isn't closed on its line, and may be a ditto mark"
 }
 
 test "ditto marks refuse a run, so that they neither mix two rows nor lose one" with scenarios {
   with_ledger(june(), () => {
-    saved = read_file_bytes("ledger")
     write_file(
       "ditto.csv",
       noted_header
@@ -1118,7 +1098,7 @@ test "ditto marks refuse a run, so that they neither mix two rows nor lose one" 
         + "Bergen,2024-06-05,automatic,2024-06-03T11:00:00Z,\",14,10,80\n"
         + "Bergen,2024-06-06,automatic,2024-06-03T11:00:00Z,\",19,9,10\n",
     )
-    expect run_command("run ledger --forecasts ditto.csv") == ditto("ditto.csv", line: 3)
+    expect_refused("run ledger --forecasts ditto.csv", ditto("ditto.csv", line: 3))
 
     write_file(
       "checked.csv",
@@ -1127,8 +1107,7 @@ test "ditto marks refuse a run, so that they neither mix two rows nor lose one" 
         + "FLO,2024-06-06T11:00:00Z,2024-06-07T09:00:00Z,12,0,\" \r\n"
         + "FLO,2024-06-06T12:00:00Z,2024-06-07T09:00:00Z,12,0.8,\"\r\n",
     )
-    expect run_command("run ledger --observations checked.csv") == ditto("checked.csv", line: 3)
-    expect read_file_bytes("ledger") == saved
+    expect_refused("run ledger --observations checked.csv", ditto("checked.csv", line: 3))
   })
 }
 
@@ -1150,25 +1129,21 @@ test "other quoted notes load, even over several lines" with scenarios {
         + "FLO,2024-06-04T19:00:00Z,2024-06-08T13:00:00Z,12,0\n",
     )
     expect output_of("run ledger --forecasts mended.csv --observations late.csv")
-      == "Stored 5 new forecasts. Cases: 14 settled, 0 revised, 0 withdrawn.\n"
+      == summary(stored: 5, settled: 14)
   })
 }
 
-fn below_its_low(file: Str, line: Int) -> CommandResult {
-  refusal("{file}: line {line}: its high is below its low")
-}
+fn below_its_low(file: Str, line: Int) -> Text { "{file}: line {line}: its high is below its low" }
 
 test "a high below its low isn't stored, so the mended row loads" with scenarios {
   with_ledger(june(), () => {
-    saved = read_file_bytes("ledger")
     start = "{noted_header}{noted_forecast}Bergen,2024-06-06,edited,2024-06-03T12:00:00Z,"
     write_file("swapped.csv", "{start},9,18,\n")
-    expect run_command("run ledger --forecasts swapped.csv")
-      == below_its_low("swapped.csv", line: 3)
-    expect read_file_bytes("ledger") == saved
+    expect_refused("run ledger --forecasts swapped.csv", below_its_low("swapped.csv", line: 3))
 
     write_file("mended.csv", "{start},18,9,\n")
-    expect output_of("run ledger --forecasts mended.csv").starts_with("Stored 2 new forecasts.")
+    expect output_of("run ledger --forecasts mended.csv")
+      == summary(stored: 2, settled: 2, revised: 1)
   })
 }
 
@@ -1184,8 +1159,8 @@ test "a stored high below its low is still scored, and can be loaded again" with
     write_file("ledger", codec.from_hex(ledger_with_high_below_low) else panic("it's hex"))
     start = "Oslo,2020-01-10,edited,2020-01-09T07:00:00Z"
     write_file("again.csv", "{named_header}{start},4,9.5,,\n{start},4,9.5,,Ann\n")
-    expect run_command("run ledger --forecasts again.csv --observations weather.csv")
-      == summary_of("3 settled, 0 revised, 0 withdrawn")
+    expect output_of("run ledger --forecasts again.csv --observations weather.csv")
+      == summary(settled: 3)
     expect output_of("verdict ledger --by forecaster") == """
       element  forecaster  cases  weeks   gain  margin  verdict
       high     Ann             1      1  +1.00       -  too few
@@ -1198,19 +1173,20 @@ test "a stored high below its low is still scored, and can be loaded again" with
 
     // It still can't be changed, whichever way round the new numbers are.
     write_file("changed.csv", "{named_header}{start},{each("9.5,4", "3,9.5")},,\n")
-    expect run_command("run ledger --forecasts changed.csv") == refusal(
-      "changed.csv: line 2: a different forecast has the same place, date, source and issue time"
+    expect_refused(
+      "run ledger --forecasts changed.csv",
+      "changed.csv: line 2: a different forecast has the same place, date, source and issue time",
     )
   })
 }
 
 test "a reading that's still in the future is refused" with scenarios {
   with_ledger(june(), () => {
-    saved = read_file_bytes("ledger")
     reported = each(at("2124-06-07T09:00:00Z"), Clock.now() + 1s)
     write_file("ahead.csv", "{observation_header}FLO,2024-06-06T12:00:00Z,{reported},12,0.8\n")
-    expect run_command("run ledger --observations ahead.csv")
-      == refusal("ahead.csv: line 2: its reported time is in the future")
-    expect read_file_bytes("ledger") == saved
+    expect_refused(
+      "run ledger --observations ahead.csv",
+      "ahead.csv: line 2: its reported time is in the future",
+    )
   })
 }

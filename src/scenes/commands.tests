@@ -1,5 +1,5 @@
 // Ways to run commands in a scene, and to check what they did.
-import server/scenarios { CommandResult, run_command, write_file }
+import server/scenarios { CommandResult, read_file_bytes, run_command, write_file }
 import ../main { on_machine }
 import ../samples { forecast_header, observation_header }
 
@@ -10,15 +10,26 @@ pub fn output_of(command: Str) -> Text {
   printed.stdout
 }
 
-pub const nothing_new = "Stored 0 new forecasts. Cases: 0 settled, 0 revised, 0 withdrawn.\n"
-
-// What a run prints if it stores no new forecast.
-pub fn summary_of(cases: Str) -> CommandResult {
-  CommandResult { stdout: "Stored 0 new forecasts. Cases: {cases}.\n" }
+// What a run prints.
+pub fn summary(stored: Int = 0, settled: Int = 0, revised: Int = 0, withdrawn: Int = 0) -> Text {
+  "Stored {stored} new {if stored == 1 { "forecast" } else { "forecasts" }}. "
+    + "Cases: {settled} settled, {revised} revised, {withdrawn} withdrawn.\n"
 }
 
 pub fn refusal(message: Str) -> CommandResult {
   CommandResult { exit_code: 1, stderr: "hindsight: {message}\n" }
+}
+
+// Expects the file to be just as it was after the action, or still missing.
+pub fn expect_untouched(file: Str, action: fn()) {
+  saved = read_file_bytes(file)
+  action()
+  expect read_file_bytes(file) == saved
+}
+
+// Runs a command that has to fail with this message, and leave the ledger alone.
+pub fn expect_refused(command: Str, message: Str, ledger: Str = "ledger") {
+  expect_untouched(ledger, () => { expect run_command(command) == refusal(message) })
 }
 
 // A file of each kind, and what a run that loads them should print.
