@@ -630,6 +630,8 @@ test "the verdict fails as the report does, and takes only its three groupings" 
 
 const bergen = "{place_header}Bergen,FLO,Europe/Oslo\n"
 
+fn bergen_alone() -> Batch { Batch { places: bergen, summary: summary() } }
+
 // Each day's lowest, usual and highest temperature in Bergen, from 25 March 2024.
 const spring_days = [
   (1, 4, 8),
@@ -1090,7 +1092,7 @@ fn ditto(file: Str, line: Int) -> Text {
 }
 
 test "ditto marks refuse a run, so that they neither mix two rows nor lose one" with scenarios {
-  with_ledger(june(), () => {
+  with_ledger(bergen_alone(), () => {
     write_file(
       "ditto.csv",
       noted_header
@@ -1136,14 +1138,15 @@ test "other quoted notes load, even over several lines" with scenarios {
 fn below_its_low(file: Str, line: Int) -> Text { "{file}: line {line}: its high is below its low" }
 
 test "a high below its low isn't stored, so the mended row loads" with scenarios {
-  with_ledger(june(), () => {
-    start = "{noted_header}{noted_forecast}Bergen,2024-06-06,edited,2024-06-03T12:00:00Z,"
+  with_ledger(bergen_alone(), () => {
+    start = forecast_header
+      + "Bergen,2024-06-04,automatic,2024-06-03T11:00:00Z,16,8,20\n"
+      + "Bergen,2024-06-06,edited,2024-06-03T12:00:00Z"
     write_file("swapped.csv", "{start},9,18,\n")
     expect_refused("run ledger --forecasts swapped.csv", below_its_low("swapped.csv", line: 3))
 
     write_file("mended.csv", "{start},18,9,\n")
-    expect output_of("run ledger --forecasts mended.csv")
-      == summary(stored: 2, settled: 2, revised: 1)
+    expect output_of("run ledger --forecasts mended.csv") == summary(stored: 2)
   })
 }
 
@@ -1181,7 +1184,7 @@ test "a stored high below its low is still scored, and can be loaded again" with
 }
 
 test "a reading that's still in the future is refused" with scenarios {
-  with_ledger(june(), () => {
+  with_ledger(bergen_alone(), () => {
     reported = each(at("2124-06-07T09:00:00Z"), Clock.now() + 1s)
     write_file("ahead.csv", "{observation_header}FLO,2024-06-06T12:00:00Z,{reported},12,0.8\n")
     expect_refused(
