@@ -1,11 +1,10 @@
 // These tests run the real main on a simulated machine.
-import bytes
 import codec
 import random
-import server/scenarios {
-  check_all_or_nothing, check_concurrent, read_file_bytes, run_command, start_command, write_file,
-}
 import time
+import server/scenarios {
+  check_concurrent, read_file_bytes, run_command, start_command, write_file,
+}
 import ./clutter { cluttered }
 import ./model { Town, World }
 import ./model_output { Focus }
@@ -16,94 +15,10 @@ import ./samples {
 import ./scenes/commands {
   Batch, expect_refused, expect_untouched, output_of, refusal, summary, with_ledger,
 }
+import ./scenes/ledgers { bergen, bergen_alone, june, with_oslo }
 
 // Runs a scene on a simulated machine that has the real main, and no files.
 pub fn on_machine(scene: fn()) { scenarios.run(main, autostart: false, scene) }
-
-// 8 to 10 January 2020 in Oslo, which were dry and 2 degrees throughout.
-fn three_days() -> Text {
-  readings_file("ENGM", "2020-01-08T01:00:00+01:00", hours: 72, _ => "2,0")
-}
-
-// Runs a scene that has a ledger with one edited forecast, which is waiting for weather.csv.
-fn with_oslo(scene: fn()) {
-  batch = Batch {
-    places: "{place_header}Oslo,ENGM,Europe/Oslo\n",
-    forecasts: forecast_header
-      + "Oslo,2020-01-10,automatic,2020-01-09T06:00:00Z,5,0,30\n"
-      + "Oslo,2020-01-10,edited,2020-01-09T07:00:00Z,3,,60\n",
-    summary: summary(stored: 2),
-  }
-
-  with_ledger(batch, () => {
-    noon = "{observation_header}ENGM,2020-01-10T12:00:00Z"
-    write_file("weather.csv", three_days())
-    write_file("wet.csv", "{noon},2020-01-12T00:00:00Z,2,4\n")
-    write_file("blank.csv", "{noon},2020-01-13T00:00:00Z,2,\n")
-    scene()
-  })
-}
-
-test "cases are settled, revised and withdrawn as readings arrive" with scenarios {
-  with_oslo(() => {
-    expect output_of("run ledger --observations weather.csv") == summary(settled: 3)
-    expect output_of("run ledger --observations wet.csv") == summary(revised: 1)
-    expect output_of("run ledger --forecasts forecasts.csv --observations weather.csv") == summary()
-    expect output_of("run ledger --observations blank.csv") == summary(withdrawn: 1)
-  })
-}
-
-test "a run that's refused stores nothing" with scenarios {
-  with_oslo(() => {
-    write_file("bad.csv", three_days() + "ENGM,2020-01-11T01:00:00Z,2020-01-11T01:00:00Z,2,-1\n")
-    expect_refused(
-      "run ledger --observations bad.csv",
-      "bad.csv: line 74: rain_mm: must be from 0 to 500 millimeters",
-    )
-    expect_refused(
-      "run ledger --observations weather.csv --observations nowhere.csv",
-      "nowhere.csv: no such file or folder",
-    )
-    write_file("more.csv", "{place_header}Bergen,ENBR,Europe/Oslo\n")
-    write_file("clash.csv", "{forecast_header}Oslo,2020-01-10,edited,2020-01-09T07:00:00Z,4,,60\n")
-    expect_refused(
-      "run ledger --places more.csv --forecasts clash.csv --observations weather.csv",
-      "clash.csv: line 2: a different forecast has the same place, date, source and issue time",
-    )
-    expect_untouched("ledger", () => {
-      expect run_command("run ledger --weather weather.csv").exit_code == 2
-    })
-  })
-}
-
-test "a damaged ledger, or another file, is left alone" with scenarios {
-  with_oslo(() => {
-    var damaged = read_file_bytes("ledger") else panic("it was saved")
-    damaged[damaged.size - 5] ^= 1
-    write_file("ledger", damaged)
-    write_file("empty", "")
-    for name in ["ledger", "empty", "weather.csv"] {
-      expect_refused(
-        "run {name}",
-        "the ledger is damaged, or isn't one that this version can read",
-        ledger: name,
-      )
-    }
-  })
-}
-
-test "whatever fails, the ledger is the old one or the new one" with scenarios {
-  with_oslo(() => check_all_or_nothing("run ledger --observations weather.csv"))
-}
-
-test "two runs at once act as if one came after the other" with scenarios {
-  with_oslo(
-    () => check_concurrent(
-      "run ledger --observations weather.csv",
-      "run ledger --observations wet.csv",
-    )
-  )
-}
 
 test "the report scores a corrected day once" with scenarios {
   with_oslo(() => {
@@ -208,81 +123,6 @@ test "a table of one line has no total" with scenarios {
     expect output_of("run ledger --forecasts midnight.csv --observations weather.csv")
       == summary(stored: 1, settled: 4)
     expect not output_of("report ledger").contains(" all ")
-  })
-}
-
-test "amending a place's zone rescores its history" with scenarios {
-  with_oslo(() => {
-    expect output_of("run ledger --observations weather.csv") == summary(settled: 3)
-    write_file("utc.csv", "{place_header}Oslo,ENGM,UTC\n")
-    expect run_command("run ledger --places utc.csv").stderr.contains("--amend-places")
-
-    // The readings stop an hour before 10 January ends in UTC.
-    expect output_of("run ledger --places utc.csv --amend-places") == summary(withdrawn: 3)
-    expect output_of("run ledger --places places.csv --amend-places") == summary(settled: 3)
-  })
-}
-
-const contradiction = "an earlier row of this run gives this place another station or zone"
-
-test "two towns of one name aren't merged, and amending isn't offered as the cure" with scenarios {
-  with_oslo(() => {
-    write_file(
-      "towns.csv",
-      "{place_header}Portland,KPDX,America/Los_Angeles\nPortland,KPWM,America/New_York\n",
-    )
-    for flag in [" --amend-places", ""] {
-      expect_refused("run ledger --places towns.csv{flag}", "towns.csv: line 3: {contradiction}")
-    }
-  })
-}
-
-data Listing { is_oslo: Bool, is_moved: Bool, is_in_utc: Bool, is_in_second_file: Bool }
-
-fn Listing.name(self) -> Name {
-  if @is_oslo { "Oslo" } else { "Bergen" }
-}
-
-fn Listing.site(self) -> Site {
-  Site {
-    station: if @is_moved { "ENFB" } else { "ENGM" },
-    zone_name: if @is_in_utc { "UTC" } else { "Europe/Oslo" },
-  }
-}
-
-fn places_file(listings: [Listing]) -> Text {
-  rows = listings.map(row => "{row.name()},{row.site().station},{row.site().zone_name}\n")
-  "{place_header}{rows.join("")}"
-}
-
-fn saved_sites() -> Map<Name, Site> {
-  saved = read_file_bytes("ledger") else panic("it was saved")
-  kept = bytes.try_decode<Ledger>(saved[..saved.size - 4]) else panic("a checksum follows it")
-  Map.of_pairs(kept.places.map((name, place) => (name, place.site)))
-}
-
-type Listings = List<Listing> where it.size <= 4
-
-test "a run makes all its rows of places true, or none" (listings: Listings, may_amend: Bool)
-    with scenarios {
-  with_oslo(() => {
-    var sites = saved_sites()
-    can_be_true = listings.all(row => {
-      listings.all(other => other.name() != row.name() or other.site() == row.site())
-        and (may_amend or (sites.get(row.name()) else row.site()) == row.site())
-    })
-
-    write_file("1.csv", places_file(listings.filter(row => not row.is_in_second_file)))
-    write_file("2.csv", places_file(listings.filter(row => row.is_in_second_file)))
-    flag = if may_amend { " --amend-places" } else { "" }
-    expect run_command("run ledger --places 1.csv --places 2.csv{flag}").exit_code
-      == if can_be_true { 0 } else { 1 }
-
-    if can_be_true {
-      for row in listings { sites[row.name()] = row.site() }
-    }
-
-    expect saved_sites() == sites
   })
 }
 
@@ -627,10 +467,6 @@ test "the verdict fails as the report does, and takes only its three groupings" 
     expect run_command("report ledger --by place").exit_code == 2
   })
 }
-
-const bergen = "{place_header}Bergen,FLO,Europe/Oslo\n"
-
-fn bergen_alone() -> Batch { Batch { places: bergen, summary: summary() } }
 
 // Each day's lowest, usual and highest temperature in Bergen, from 25 March 2024.
 const spring_days = [
@@ -999,45 +835,6 @@ test "no answer about rain depends on the allowance" (seed: u64) with scenarios 
     strict = rain_answers(Focus {})
     for allow_missing in 0..=3 { expect rain_answers(Focus { allow_missing }) == strict }
   })
-}
-
-// 1 to 6 June 2024 in Bergen. It rained on the 3rd, which lacks a row, and on the 5th. An hour's
-// rain is blank on the 4th.
-fn june_readings() -> Text {
-  extremes = [(8, 15), (9, 16), (10, 14), (7, 17), (11, 13), (8, 18)]
-  readings_file("FLO", "2024-06-01T01:00:00+02:00", hours: 6 * 24, offset => {
-    (day, hour) = (offset / 24 + 1, offset % 24)
-    (low, high) = extremes[day - 1]
-    degrees = if hour == 4 { low } else if hour == 14 { high } else { 12 }
-    match (day, hour) {
-      (3, 9) | (5, 9) => "{degrees},1.5"
-      (3, 20) => none
-      (4, 20) => "{degrees},"
-      else => "{degrees},0"
-    }
-  })
-}
-
-const june_forecasts = """
-  place,date,source,issued,high_c,low_c,rain_percent
-  Bergen,2024-06-03,automatic,2024-06-02T05:00:00Z,16,,30
-  Bergen,2024-06-03,edited,2024-06-02T07:00:00Z,15,,40
-  Bergen,2024-06-04,automatic,2024-06-03T05:00:00Z,15,,30
-  Bergen,2024-06-04,edited,2024-06-03T07:00:00Z,17,,40
-  Bergen,2024-06-05,automatic,2024-06-04T05:00:00Z,14,,30
-  Bergen,2024-06-05,edited,2024-06-04T07:00:00Z,15,,40
-  Bergen,2024-06-06,automatic,2024-06-03T05:00:00Z,16,,30
-  Bergen,2024-06-06,edited,2024-06-03T07:00:00Z,17,,40
-
-  """
-
-fn june() -> Batch {
-  Batch {
-    places: bergen,
-    forecasts: june_forecasts,
-    readings: june_readings(),
-    summary: summary(stored: 8, settled: 3),
-  }
 }
 
 test "an allowance scores a day's temperatures, while its rain awaits every hour" with scenarios {
