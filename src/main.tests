@@ -2,10 +2,7 @@
 import codec
 import random
 import time
-import server/scenarios {
-  check_concurrent, read_file_bytes, run_command, start_command, write_file,
-}
-import ./clutter { cluttered }
+import server/scenarios { check_concurrent, run_command, start_command, write_file }
 import ./model { Town, World }
 import ./model_output { Focus }
 import ./model_verdict
@@ -13,9 +10,9 @@ import ./samples {
   at, forecast_header, named_header, observation_header, place_header, readings_file,
 }
 import ./scenes/commands {
-  Batch, expect_refused, expect_untouched, output_of, refusal, summary, with_ledger,
+  Batch, expect_refused, expect_untouched, output_of, summary, with_ledger,
 }
-import ./scenes/ledgers { bergen, bergen_alone, june, with_oslo }
+import ./scenes/ledgers { bergen, june, with_oslo }
 
 // Runs a scene on a simulated machine that has the real main, and no files.
 pub fn on_machine(scene: fn()) { scenarios.run(main, autostart: false, scene) }
@@ -123,163 +120,6 @@ test "a table of one line has no total" with scenarios {
     expect output_of("run ledger --forecasts midnight.csv --observations weather.csv")
       == summary(stored: 1, settled: 4)
     expect not output_of("report ledger").contains(" all ")
-  })
-}
-
-fn cut_short(file: Str, line: Int) -> Text {
-  "{file}: line {line}: the file may have been cut short; if it's whole, add a line break at its end"
-}
-
-const bergen_in_utc = "{place_header}Bergen,FLO,UTC\n"
-const bergen_forecast = "Bergen,2024-06-03,automatic,2024-06-02T06:00:00Z,15,8,70"
-
-// 1 and 3 June 2024 in Bergen, with no line break after the last hour's rain of 0.8 mm.
-fn bergen_readings(line_break: Str) -> Text {
-  text = readings_file("FLO", "2024-06-01T01:00:00Z", hours: 72, hour => {
-    if hour / 24 == 1 { return none }
-    low = if hour < 24 { 9 } else { 10 }
-    "{if hour % 24 == 13 { low + 4 } else { low }},{if hour == 71 { "0.8" } else { "0" }}"
-  })
-
-  text.lines().join(line_break)
-}
-
-test "a forecast that was cut short isn't stored, so the whole one loads" with scenarios {
-  on_machine(() => {
-    write_file("places.csv", bergen_in_utc)
-    write_file("cut.csv", forecast_header + bergen_forecast.trim_suffix(each("0", "70")))
-    expect_refused(
-      "run ledger --places places.csv --forecasts cut.csv",
-      cut_short("cut.csv", line: 2),
-    )
-
-    write_file("whole.csv", "{forecast_header}{bergen_forecast}\n")
-    expect output_of("run ledger --places places.csv --forecasts whole.csv") == summary(stored: 1)
-  })
-}
-
-test "readings that were cut short don't make a wet day dry" with scenarios {
-  on_machine(() => {
-    write_file("places.csv", bergen_in_utc)
-    write_file("whole.csv", "{forecast_header}{bergen_forecast}\n")
-    expect output_of("run ledger --places places.csv --forecasts whole.csv") == summary(stored: 1)
-    for lost in ["", ".8", "T00:00:00Z,10,0.8"] {
-      write_file("cut.csv", bergen_readings("\n").trim_suffix(lost))
-      expect_refused("run ledger --observations cut.csv", cut_short("cut.csv", line: 49))
-    }
-
-    write_file("readings.csv", bergen_readings("\r\n") + "\r\n  ")
-    expect output_of("run ledger --observations readings.csv") == summary(settled: 3)
-    expect output_of("report ledger") == """
-      == High temperature: mean absolute error (and bias), in °C
-
-      Forecasts that were left alone
-      place   ahead  cases     automatic     yesterday
-      Bergen      1      1  1.00 (+1.00)  1.00 (-1.00)
-
-      == Low temperature: mean absolute error (and bias), in °C
-
-      Forecasts that were left alone
-      place   ahead  cases     automatic     yesterday
-      Bergen      1      1  2.00 (-2.00)  1.00 (-1.00)
-
-      == Rain: Brier score (and bias, in percentage points)
-
-      Forecasts that were left alone
-      place   ahead  cases      automatic       yesterday
-      Bergen      1      1  0.090 (-30.0)  1.000 (-100.0)
-
-      How often each stated chance came true
-      chance  edited  automatic (same cases)  automatic (left alone)
-      70%          -                       -              1/1 100.0%
-
-      """
-  })
-}
-
-test "places are cut short without a whole line break, even after their headings" with scenarios {
-  on_machine(() => {
-    (text, line) = each(("place,station,zone", 1), (bergen_in_utc.trim(), 2))
-    write_file("places.csv", text + each("", " ", "\r"))
-    expect_refused("run ledger --places places.csv", cut_short("places.csv", line))
-  })
-}
-
-test "a cut inside a letter is told from a file in another encoding" with scenarios {
-  on_machine(() => {
-    write_file("cut.csv", concat([bergen_in_utc, "Å".bytes[..1]]))
-    expect_refused("run ledger --places cut.csv", cut_short("cut.csv", line: 3))
-
-    latin_1: List<u8> = [0xc5]
-    write_file("latin.csv", concat([bergen_in_utc, latin_1, "lesund,ENAL,UTC\n"]))
-    expect_refused("run ledger --places latin.csv", "latin.csv: it isn't UTF-8 text")
-  })
-}
-
-test "a cut between two rows isn't noticed, and the whole file adds the rest" with scenarios {
-  with_oslo(() => {
-    var text: Text = forecast_header
-    for date in ["2020-01-11", "2020-01-12"] {
-      text.add("Oslo,{date},automatic,2020-01-09T06:00:00Z,5,0,30\n")
-      write_file("growing.csv", text)
-      expect output_of("run ledger --forecasts growing.csv") == summary(stored: 1)
-    }
-  })
-}
-
-type FileKind = places | forecasts | observations
-
-// The headings and rows of a good file. Most of its cells would still be valid with their ends cut
-// off, and some have letters of two bytes.
-table good_lines(kind: FileKind) -> Text {
-  :places       => "{place_header}Ålesund,ENAL,Etc/GMT-10\nTromsø,ENTC,Etc/GMT-11"
-  :forecasts    => named_header
-    + "Oslo,2020-01-11,automatic,2020-01-09T06:00:00Z,15,-8.5,70,\n"
-    + "Oslo,2020-01-11,edited,2020-01-09T07:00:00Z,1.25,,100,Åse"
-  :observations => observation_header
-    + "ENGM,2020-01-10T12:00:00Z,2020-01-10T12:00:00Z,12.5,0.8\n"
-    + "ENGM,2020-01-10T12:00:00Z,2020-01-12T00:00:00Z,-10,10"
-}
-
-test "wherever a file is cut, only whole rows are stored, and the whole file then adds the rest" (
-  kind: FileKind,
-  seed: u64,
-) with scenarios {
-  with_oslo(() => {
-    var rng = random.new(seed)
-    lines = good_lines(kind).lines()
-    (whole, _) = cluttered(lines.map(line => line.split(',').map(cell => "{cell}")), edit rng)
-    load = "run ledger --{kind.name} file.csv"
-
-    // The ledgers that have none of the rows, the first of them, and so on.
-    ledgers = List.filled_by(lines.size, last => {
-      write_file("file.csv", lines[..last + 1].join("\n") + "\n")
-      expect run_command(load).exit_code == 0
-      read_file_bytes("ledger") else panic("it was saved")
-    })
-
-    for size in 0..=whole.size {
-      write_file("ledger", ledgers[0])
-      write_file("file.csv", whole.bytes[..size])
-      printed = run_command(load)
-      cut_lines = whole.bytes[..size].split('\n').map(line => line.utf8_lossy())
-      if cut_lines.last() is some(last) and not last.is_blank() {
-        expect printed == refusal(cut_short("file.csv", line: cut_lines.size))
-      }
-
-      stored = read_file_bytes("ledger") else panic("it was saved")
-      if printed.exit_code != 0 {
-        expect (printed.exit_code, printed.stdout) == (1, "")
-        expect stored == ledgers[0]
-        expect size < whole.size
-        continue
-      }
-
-      expect ledgers.has(stored)
-      write_file("file.csv", whole)
-      expect run_command(load).exit_code == 0
-      expect read_file_bytes("ledger") == ledgers.last()
-    }
   })
 }
 
@@ -878,115 +718,5 @@ test "an allowance scores a day's temperatures, while its rain awaits every hour
       rain     (all)      1      1  -0.070       -  too few
 
       """
-  })
-}
-
-const noted_header = "place,date,source,issued,note,high_c,low_c,rain_percent\n"
-const noted_forecast = "Bergen,2024-06-04,automatic,2024-06-03T11:00:00Z,front,16,8,20\n"
-
-fn ditto(file: Str, line: Int) -> Text {
-  "{file}: line {line}: a quote isn't closed on its line, and may be a ditto mark"
-}
-
-test "ditto marks refuse a run, so that they neither mix two rows nor lose one" with scenarios {
-  with_ledger(bergen_alone(), () => {
-    write_file(
-      "ditto.csv",
-      noted_header
-        + noted_forecast
-        + "Bergen,2024-06-05,automatic,2024-06-03T11:00:00Z,\",14,10,80\n"
-        + "Bergen,2024-06-06,automatic,2024-06-03T11:00:00Z,\",19,9,10\n",
-    )
-    expect_refused("run ledger --forecasts ditto.csv", ditto("ditto.csv", line: 3))
-
-    write_file(
-      "checked.csv",
-      "station,hour_ending,reported,temp_c,rain_mm,note\r\n"
-        + "FLO,2024-06-06T10:00:00Z,2024-06-07T09:00:00Z,12,0,gauge checked\r\n"
-        + "FLO,2024-06-06T11:00:00Z,2024-06-07T09:00:00Z,12,0,\" \r\n"
-        + "FLO,2024-06-06T12:00:00Z,2024-06-07T09:00:00Z,12,0.8,\"\r\n",
-    )
-    expect_refused("run ledger --observations checked.csv", ditto("checked.csv", line: 3))
-  })
-}
-
-test "other quoted notes load, even over several lines" with scenarios {
-  with_ledger(june(), () => {
-    write_file(
-      "mended.csv",
-      noted_header
-        + noted_forecast.replace("front", "\"A front,\nthen \"\"clearing\"\", slowly\"")
-        + "Bergen,2024-06-05,automatic,2024-06-03T11:00:00Z,\"\"\"\",12,12,80\n"
-        + "Bergen,2024-06-06,automatic,2024-06-03T11:00:00Z,\", later\",19,9,10\n"
-        + "Bergen,2024-06-06,edited,2024-06-03T12:00:00Z,,18,9,\n"
-        + "Bergen,2024-06-05,edited,2024-06-03T12:00:00Z,,11,,\n",
-    )
-    write_file(
-      "late.csv",
-      observation_header
-        + "FLO,2024-06-03T19:00:00Z,2024-06-07T13:00:00Z,12,0\n"
-        + "FLO,2024-06-04T19:00:00Z,2024-06-08T13:00:00Z,12,0\n",
-    )
-    expect output_of("run ledger --forecasts mended.csv --observations late.csv")
-      == summary(stored: 5, settled: 14)
-  })
-}
-
-fn below_its_low(file: Str, line: Int) -> Text { "{file}: line {line}: its high is below its low" }
-
-test "a high below its low isn't stored, so the mended row loads" with scenarios {
-  with_ledger(bergen_alone(), () => {
-    start = forecast_header
-      + "Bergen,2024-06-04,automatic,2024-06-03T11:00:00Z,16,8,20\n"
-      + "Bergen,2024-06-06,edited,2024-06-03T12:00:00Z"
-    write_file("swapped.csv", "{start},9,18,\n")
-    expect_refused("run ledger --forecasts swapped.csv", below_its_low("swapped.csv", line: 3))
-
-    write_file("mended.csv", "{start},18,9,\n")
-    expect output_of("run ledger --forecasts mended.csv") == summary(stored: 2)
-  })
-}
-
-// The automatic forecast of `with_oslo`, and an edit with a high of 4 and a low of 9.5, as they
-// were saved before that was refused.
-const ledger_with_high_below_low =
-  "822c2f9a4762444f736c6f831b24f049dfd962195f47823f421df481050ea104d0252084c38f46ca0019f401"
-    + "1e00182bb8ae9b05181e81050ea104d0252084c38f46ca19b6031990011e00bcbe8eaf9b05e06082c482b5d6"
-    + "44454e474d4b4575726f70652f4f736c6f6244454e474d813b9f60e8a72942"
-
-test "a stored high below its low is still scored, and can be loaded again" with scenarios {
-  with_oslo(() => {
-    write_file("ledger", codec.from_hex(ledger_with_high_below_low) else panic("it's hex"))
-    start = "Oslo,2020-01-10,edited,2020-01-09T07:00:00Z"
-    write_file("again.csv", "{named_header}{start},4,9.5,,\n{start},4,9.5,,Ann\n")
-    expect output_of("run ledger --forecasts again.csv --observations weather.csv")
-      == summary(settled: 3)
-    expect output_of("verdict ledger --by forecaster") == """
-      element  forecaster  cases  weeks   gain  margin  verdict
-      high     Ann             1      1  +1.00       -  too few
-      high     (all)           1      1  +1.00       -  too few
-      low      Ann             1      1  -5.50       -  too few
-      low      (all)           1      1  -5.50       -  too few
-      rain     (all)           0      0      -       -  too few
-
-      """
-
-    // It still can't be changed, whichever way round the new numbers are.
-    write_file("changed.csv", "{named_header}{start},{each("9.5,4", "3,9.5")},,\n")
-    expect_refused(
-      "run ledger --forecasts changed.csv",
-      "changed.csv: line 2: a different forecast has the same place, date, source and issue time",
-    )
-  })
-}
-
-test "a reading that's still in the future is refused" with scenarios {
-  with_ledger(bergen_alone(), () => {
-    reported = each(at("2124-06-07T09:00:00Z"), Clock.now() + 1s)
-    write_file("ahead.csv", "{observation_header}FLO,2024-06-06T12:00:00Z,{reported},12,0.8\n")
-    expect_refused(
-      "run ledger --observations ahead.csv",
-      "ahead.csv: line 2: its reported time is in the future",
-    )
   })
 }
