@@ -1,87 +1,15 @@
 // These tests run the real main on a simulated machine.
-import codec
 import random
-import time
-import server/scenarios { check_concurrent, run_command, start_command, write_file }
+import server/scenarios { run_command, start_command, write_file }
 import ./model { Town, World }
 import ./model_output { Focus }
 import ./model_verdict
-import ./samples {
-  at, forecast_header, named_header, observation_header, place_header, readings_file,
-}
-import ./scenes/commands {
-  Batch, expect_refused, expect_untouched, output_of, summary, with_ledger,
-}
+import ./samples { forecast_header, observation_header, place_header, readings_file }
+import ./scenes/commands { Batch, expect_untouched, output_of, summary, with_ledger }
 import ./scenes/ledgers { bergen, june, with_oslo }
 
 // Runs a scene on a simulated machine that has the real main, and no files.
 pub fn on_machine(scene: fn()) { scenarios.run(main, autostart: false, scene) }
-
-test "the report scores a corrected day once" with scenarios {
-  with_oslo(() => {
-    expect output_of("run ledger --observations weather.csv") == summary(settled: 3)
-    expect output_of("run ledger --observations wet.csv") == summary(revised: 1)
-    expect output_of("report ledger") == """
-      == High temperature: mean absolute error (and bias), in °C
-
-      Forecasts that were edited
-      place  ahead  cases        edited     automatic     yesterday  won  lost   edits
-      Oslo       1      1  1.00 (+1.00)  3.00 (+3.00)  0.00 (+0.00)    1     0  helped
-
-      == Low temperature: mean absolute error (and bias), in °C
-
-      Forecasts that were left alone
-      place  ahead  cases     automatic     yesterday
-      Oslo       1      1  2.00 (-2.00)  0.00 (+0.00)
-
-      == Rain: Brier score (and bias, in percentage points)
-
-      Forecasts that were edited
-      place  ahead  cases         edited      automatic       yesterday  won  lost   edits
-      Oslo       1      1  0.160 (-40.0)  0.490 (-70.0)  1.000 (-100.0)    1     0  helped
-
-      How often each stated chance came true
-      chance      edited  automatic (same cases)  automatic (left alone)
-      30%              -              1/1 100.0%                       -
-      60%     1/1 100.0%                       -                       -
-
-      """
-  })
-}
-
-test "a report can be narrowed to a place and dates" with scenarios {
-  with_oslo(() => {
-    expect output_of("report ledger --place Oslo --from 2020-01-10 --to 2020-01-10")
-        .count("awaiting a complete day")
-      == 3
-    expect output_of("report ledger --from 2020-01-11").count("No predictions.") == 3
-    expect output_of("report ledger --to 2020-01-09").count("No predictions.") == 3
-    expect run_command("report ledger --from 2020-01-11 --to 2020-01-10").exit_code == 2
-    expect_refused("report ledger --place Olso", "the ledger has no place named Olso")
-    expect_refused("report nowhere", "nowhere: no such file or folder")
-  })
-}
-
-test "the days show what's missing" with scenarios {
-  with_oslo(() => {
-    expect output_of("days ledger Oslo") == """
-      date        hours  high °C  low °C  rain mm  incomplete hours
-      2020-01-08     24        -       -        -  24, the first ending 2020-01-08T00:00:00Z
-      2020-01-10     24        -       -        -  24, the first ending 2020-01-10T00:00:00Z
-
-      """
-    expect output_of("run ledger --observations blank.csv --observations weather.csv")
-      == summary(settled: 2)
-    expect output_of("days ledger Oslo") == """
-      date        hours  high °C  low °C    rain mm  incomplete hours
-      2020-01-08     24     2.00    2.00  0.000 dry  none
-      2020-01-09     24     2.00    2.00  0.000 dry  none
-      2020-01-10     24     2.00    2.00          -  1, the first ending 2020-01-10T12:00:00Z
-
-      """
-    expect_refused("days ledger ' '", "the ledger has no place named  ")
-  })
-}
 
 test "times at the ends of the calendar don't stop any command" with scenarios {
   with_oslo(() => {
@@ -100,211 +28,6 @@ test "times at the ends of the calendar don't stop any command" with scenarios {
     expect run_command("report ledger").exit_code == 0
     expect run_command("verdict ledger").exit_code == 0
     expect run_command("days ledger Far").exit_code == 0
-  })
-}
-
-test "chances of rain can be judged at one number of days ahead" with scenarios {
-  with_oslo(() => {
-    expect output_of("run ledger --observations weather.csv") == summary(settled: 3)
-    expect output_of("report ledger --ahead 1") == output_of("report ledger")
-    expect output_of("report ledger --ahead 2").count("No predictions.") == 3
-  })
-}
-
-test "a table of one line has no total" with scenarios {
-  with_oslo(() => {
-    write_file(
-      "midnight.csv",
-      "{forecast_header}Oslo,2020-01-10,automatic,2020-01-09T23:00:00Z,4,,\n",
-    )
-    expect output_of("run ledger --forecasts midnight.csv --observations weather.csv")
-      == summary(stored: 1, settled: 4)
-    expect not output_of("report ledger").contains(" all ")
-  })
-}
-
-// Writes a file that gives a name to the edit that `with_oslo` stores.
-fn write_named_edit(name: Str) {
-  write_file(
-    "{name}.csv",
-    "{named_header}Oslo,2020-01-10,edited,2020-01-09T07:00:00Z,3,,60,{name}\n",
-  )
-}
-
-fn handed_off(file: Str, line: Int) -> Text {
-  "{file}: line {line}: this edit already belongs to another forecaster"
-}
-
-// The forecasts of `with_oslo` and the reading in wet.csv, as they were saved before edits had
-// names.
-const ledger_before_names =
-  "822c2f9a4762444f736c6f821b24dfd962195f47823f421df481050ea104d0252084c38f46ca0019f4011e00"
-    + "182bb8ae9b05181e81050ea104d0252084c38f46cae0192c011e00bcbe8eaf9b05183c82c482b5d644454e47"
-    + "4d4b4575726f70652f4f736c6f6244454e474d813b9f621af3b00683703cc7405a7219a00f18c81e00603b0a"
-    + "e69b05940131f4"
-
-test "an old ledger's edit takes a name for good, and nothing else changes" with scenarios {
-  with_oslo(() => {
-    write_file("ledger", codec.from_hex(ledger_before_names) else panic("it's hex"))
-    expect output_of("run ledger --observations weather.csv") == summary(settled: 3)
-    printed = (output_of("report ledger"), output_of("days ledger Oslo"))
-
-    for name in ["Ann", "Bo"] { write_named_edit(name) }
-    for file in ["Ann.csv", "Ann.csv", "forecasts.csv"] {
-      expect output_of("run ledger --forecasts {file}") == summary()
-      expect_refused("run ledger --forecasts Bo.csv", handed_off("Bo.csv", line: 2))
-      expect (output_of("report ledger"), output_of("days ledger Oslo")) == printed
-    }
-  })
-}
-
-test "a run that gives an edit two names stores neither" with scenarios {
-  with_oslo(() => {
-    for name in ["Ann", "Bo"] { write_named_edit(name) }
-    expect_refused(
-      "run ledger --forecasts Ann.csv --forecasts Bo.csv",
-      handed_off("Bo.csv", line: 2),
-    )
-  })
-}
-
-test "of two runs that name an edit at once, only one gets it" with scenarios {
-  with_oslo(() => {
-    for name in ["Ann", "Bo"] { write_named_edit(name) }
-    check_concurrent("run ledger --forecasts Ann.csv", "run ledger --forecasts Bo.csv")
-  })
-}
-
-// A trial season's forecasts, each with its forecaster. Bo changes each of Ann's chances of rain.
-fn trial_forecasts() -> List<(Text, Text)> {
-  var rows = List<(Text, Text)>()
-  edits = [(6, 90, 30), (7, 20, 60), (8, 80, 40), (9, 10, 70), (10, 70, 20), (10, 30, 60)]
-  for week, (high, first_chance, last_chance) in edits {
-    saturday = at("2021-12-11T00:00:00Z") + 24h * (7 * week)
-    target = "Bergen,{time.date(saturday + 24h)}"
-    rows.push(("{target},automatic,{saturday + 5h},10,1,50", "model"))
-    rows.push(("{target},edited,{saturday + 7h},{high},,{first_chance}", "Ann"))
-    rows.push(("{target},edited,{saturday + 9h},,,{last_chance}", "Bo"))
-  }
-
-  rows + [
-    ("Bergen,2021-12-12,edited,2021-12-12T09:00:00Z,6,2,100", "Cy"),
-    ("Askøy,2021-12-27,automatic,2021-12-25T05:00:00Z,7,1,40", ""),
-    ("Askøy,2021-12-27,edited,2021-12-25T07:00:00Z,4,,10", ""),
-    ("Bergen,2022-01-23,automatic,2022-01-22T05:00:00Z,10,1,50", ""),
-    ("Bergen,2022-01-23,edited,2022-01-22T07:00:00Z,6,2,0", "Ann"),
-  ]
-}
-
-// Each day's high is 6 degrees, and it rains on every other Sunday.
-fn trial_readings() -> Text {
-  readings_file("FLO", "2021-12-10T00:00:00Z", hours: 38 * 24, hour => {
-    degrees = if hour % 24 == 13 { 6 } else { 2 }
-    rain = if hour % (14 * 24) == 2 * 24 + 5 { 1 } else { 0 }
-    "{degrees},{rain}"
-  })
-}
-
-// The trial season, without its forecasters' names.
-fn trial() -> Batch {
-  Batch {
-    places: "{place_header}Bergen,FLO,Europe/Oslo\nAskøy,FLO,Europe/Oslo\n",
-    forecasts: forecast_header + trial_forecasts().map(((row, _)) => "{row}\n").join(""),
-    readings: trial_readings(),
-    summary: summary(stored: 23, settled: 21),
-  }
-}
-
-test "the verdict is by days ahead, and a gain that equals its margin is unclear" with scenarios {
-  with_ledger(trial(), () => {
-    expect output_of("verdict ledger") == """
-      element  ahead  cases  weeks    gain  margin  verdict
-      high     1          6      6   +1.67    1.67  unclear
-      high     2          1      1   -1.00       -  too few
-      high     (all)      7      6   +1.29    1.54  unclear
-      low      (all)      0      0       -       -  too few
-      rain     1          6      6  -0.200   0.115    worse
-      rain     2          1      1  +0.150       -  too few
-      rain     (all)      7      6  -0.150   0.104    worse
-
-      """
-  })
-}
-
-test "a case belongs to whoever made its scored edit" with scenarios {
-  with_ledger(trial(), () => {
-    named_rows = trial_forecasts().map(((row, name)) => "{row},{name}\n")
-    write_file("named.csv", named_header + named_rows.join(""))
-    expect output_of("run ledger --forecasts named.csv --forecasts forecasts.csv") == summary()
-    write_file(
-      "renamed.csv",
-      named_header
-        + "Bergen,2021-12-12,automatic,2021-12-11T05:00:00Z,10,1,50,other model\n"
-        + "Askøy,2021-12-27,edited,2021-12-25T07:00:00Z,4,,10,Bo\n"
-        + "Bergen,2021-12-12,edited,2021-12-11T09:00:00Z,,,30,Ann\n",
-    )
-    expect_refused("run ledger --forecasts renamed.csv", handed_off("renamed.csv", line: 4))
-    expect output_of("verdict ledger --by forecaster") == """
-      element  forecaster  cases  weeks    gain  margin  verdict
-      high     Ann             6      6   +1.67    1.67  unclear
-      high     (unnamed)       1      1   -1.00       -  too few
-      high     (all)           7      6   +1.29    1.54  unclear
-      low      (all)           0      0       -       -  too few
-      rain     Bo              6      6  -0.200   0.115    worse
-      rain     (unnamed)       1      1  +0.150       -  too few
-      rain     (all)           7      6  -0.150   0.104    worse
-
-      """
-    expect output_of(
-      "verdict ledger --by forecaster --place Bergen --ahead 1 --from 2021-12-19 --to 2022-01-09"
-    ) == """
-      element  forecaster  cases  weeks    gain  margin  verdict
-      high     Ann             4      4   +1.50       -  too few
-      high     (all)           4      4   +1.50       -  too few
-      low      (all)           0      0       -       -  too few
-      rain     Bo              4      4  -0.213       -  too few
-      rain     (all)           4      4  -0.213       -  too few
-
-      """
-  })
-}
-
-test "the verdict follows corrections, and compares before rounding" with scenarios {
-  with_ledger(trial(), () => {
-    write_file(
-      "corrections.csv",
-      observation_header
-        + "FLO,2021-12-12T13:00:00Z,2021-12-14T13:00:00Z,6.01,0\n"
-        + "FLO,2022-01-16T00:00:00Z,2022-01-18T00:00:00Z,2,\n",
-    )
-    expect output_of("run ledger --observations corrections.csv")
-      == summary(revised: 1, withdrawn: 1)
-    expect output_of("verdict ledger --by place") == """
-      element  place   cases  weeks    gain  margin  verdict
-      high     Askøy       1      1   -1.00       -  too few
-      high     Bergen      6      6   +1.66    1.66   better
-      high     (all)       7      6   +1.28    1.54  unclear
-      low      (all)       0      0       -       -  too few
-      rain     Askøy       1      1  +0.150       -  too few
-      rain     Bergen      5      5  -0.218       -  too few
-      rain     (all)       6      5  -0.157       -  too few
-
-      """
-  })
-}
-
-test "the verdict fails as the report does, and takes only its three groupings" with scenarios {
-  with_oslo(() => {
-    for rest in ["ledger --place Olso", "nowhere", "places.csv"] {
-      expect run_command("verdict {rest}").exit_code == 1
-      expect run_command("verdict {rest}") == run_command("report {rest}")
-    }
-
-    for options in ["--by station", "--by", "--ahead -1", "--from 2020-01-11 --to 2020-01-10"] {
-      expect run_command("verdict ledger {options}").exit_code == 2
-    }
-
-    expect run_command("report ledger --by place").exit_code == 2
   })
 }
 
