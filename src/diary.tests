@@ -1,7 +1,6 @@
 import ./forecasts { Forecast }
 import ./ledger { Site }
-import ./samples { at, on }
-import ./stations { Reading }
+import ./samples { at, fill_station, on }
 
 test "a short wet day, a day with blank temperatures, and the days that an edit awaits" {
   var kept = Ledger()
@@ -9,14 +8,16 @@ test "a short wet day, a day with blank temperatures, and the days that an edit 
   forecast = Forecast { issued: at("2020-03-28T06:00:00Z"), high: 1, low: none, rain_chance: none }
   expect kept.add_forecast("Oslo", on("2020-03-31"), :edited, forecast)
 
-  first = calendar.hour_ending(at("2020-03-29T01:00:00+01:00")) else panic("a whole hour")
-  for offset in 0..47 {
-    kept.add_reading("ENGM", first + offset, Reading {
-      reported: at("2020-04-01T00:00:00Z"),
-      temperature: if offset is 30 | 40 { none } else { Value(offset - 5) },
-      rain: if offset < 24 { 0.1 } else { 0 },
-    })
-  }
+  fill_station(
+    edit kept,
+    "ENGM",
+    at("2020-03-29T01:00:00+01:00"),
+    hours: 47,
+    offset => (
+      if offset is 30 | 40 { none } else { Value(offset - 5) },
+      if offset < 24 { 0.1 } else { 0 },
+    ),
+  )
 
   expect text(kept, kept.places["Oslo"]) == """
     date        hours  high °C  low °C    rain mm  incomplete hours

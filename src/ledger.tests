@@ -1,4 +1,4 @@
-import ./samples { at, on }
+import ./samples { at, fill_station, on }
 
 const site = Site { station: "ENGM", zone_name: "Europe/Oslo" }
 
@@ -11,16 +11,16 @@ test "a forecast waits for the last hour of its local day" {
   ledger.add_place("Oslo", site)
   expect ledger.add_forecast("Oslo", on("2026-01-10"), :automatic, forecast())
 
-  first = calendar.hour_ending(at("2026-01-08T01:00:00+01:00")) else panic("a whole hour")
+  first_end = at("2026-01-08T01:00:00+01:00")
   for offset in 0..72 {
     expect ledger.settle(ledger.places["Oslo"], :high)[0].1.cases.is_empty()
-    hour = first + offset
-    temperature = elements.Value.units(offset)
-    ledger.add_reading("ENGM", hour, Reading {
-      reported: calendar.end_of(hour),
-      temperature,
-      rain: none,
-    })
+    fill_station(
+      edit ledger,
+      "ENGM",
+      first_end + 1h * offset,
+      hours: 1,
+      _ => (Value.units(offset), none),
+    )
   }
 
   settled = ledger.settle(ledger.places["Oslo"], :high)[0].1
@@ -74,15 +74,7 @@ test "each place's day begins in its own zone" {
     expect ledger.add_forecast(name, on("2026-01-10"), :automatic, evening)
   }
 
-  start = calendar.hour_ending(at("2026-01-07T00:00:00Z")) else panic("a whole hour")
-  for hour in start..start + 5 * 24 {
-    ledger.add_reading("ENGM", hour, Reading {
-      reported: calendar.end_of(hour),
-      temperature: 1,
-      rain: 0,
-    })
-  }
-
+  fill_station(edit ledger, "ENGM", at("2026-01-07T00:00:00Z"), hours: 5 * 24, _ => (1, 0))
   expect ledger.settle(ledger.places["Asia/Tokyo"], :high)[0].1
     == Settlement { cases: [], unscored: cases.Unscored { late: 1 } }
   expect ledger.settle(ledger.places["America/Denver"], :high)[0].1.cases

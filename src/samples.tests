@@ -2,9 +2,12 @@
 import time { Date }
 import tzdata
 import zone { Zone }
+import ./calendar
 import ./cases { Case, Pair }
 import ./elements { Value }
 import ./forecasts { Prediction }
+import ./ledger { Ledger, Name }
+import ./stations { HourlyRain, Reading }
 
 pub const place_header = "place,station,zone\n"
 pub const forecast_header = "place,date,source,issued,high_c,low_c,rain_percent\n"
@@ -26,6 +29,23 @@ pub fn readings_file(station: Str, first_end: Str, hours: Int, cells: fn(Int) ->
   }
 
   text
+}
+
+// Stores hourly readings, of which the first ends at `first_end`. `measured` takes an hour's offset
+// from that one, and returns its temperature and rain.
+pub fn fill_station(
+  edit kept: Ledger,
+  station: Name,
+  first_end: Moment,
+  hours: Int,
+  measured: fn(Int) -> (Value?, HourlyRain?),
+) {
+  first = calendar.hour_ending(first_end) else panic("not a whole hour")
+  for offset in 0..hours {
+    (temperature, rain) = measured(offset)
+    hour = first + offset
+    kept.add_reading(station, hour, Reading { reported: calendar.end_of(hour), temperature, rain })
+  }
 }
 
 fn said(value: Value) -> Prediction { Prediction { issued: Moment.epoch(), value } }

@@ -13,14 +13,25 @@ test "hours add up to a high, a low and a wet or dry day" {
   expect station.observed(:rain, [0, 1, 2]) == wet
 }
 
-test "a day with a gap is neither dry nor wet" {
+test "a gap leaves a day neither dry nor wet, and only an allowance gives it temperatures" {
   var station = Station()
-  station.record(0, reading_at(0, 1, each(0, 30)))
-  expect station.observed(each(Element.all), [0, 1]) is none
+  allow_missing = each(0..4)
+  rain: HourlyRain = each(0, 0.199, 0.2, 30)
+  station.record(0, reading_at(0, 1, rain))
+  expect station.observed(:rain, [0], allow_missing) == if rain < 0.2 { dry } else { wet }
 
+  // The second hour has no row.
+  expect station.observed(:rain, [0, 1], allow_missing) is none
+  for element in [Element.high, :low] {
+    expect station.observed(element, [0, 1], allow_missing)
+      == if allow_missing > 0 { 1 } else { none }
+  }
+
+  // Now it has a temperature, but its rain is blank.
   station.record(1, reading_at(0, 2, none))
-  expect station.observed(:rain, [0, 1]) is none
-  expect station.observed(:high, [0, 1]) == 2
+  expect station.observed(:rain, [0, 1], allow_missing) is none
+  expect station.observed(:high, [0, 1], allow_missing) == 2
+  expect station.observed(:low, [0, 1], allow_missing) == 1
 }
 
 test "a date that the zone skipped has no weather" {
@@ -51,20 +62,6 @@ test "absent rows and blank cells share the allowance, wherever they fall in a d
   expect [Element.high, :low].map(element => station.observed(element, hours, allow_missing))
     == if gaps <= allow_missing { [degrees.last(), degrees.first()] } else { [none; 2] }
   expect station.observed(:rain, hours, allow_missing) == if gaps == 0 { wet } else { none }
-}
-
-test "a gap that's allowed leaves a day neither dry nor wet" {
-  var station = Station()
-  allow_missing = each(1..4)
-  station.record(0, reading_at(0, 1, each(0, 0.199)))
-  if each(true, false) { station.record(1, reading_at(0, 2, none)) }
-  expect station.observed(:rain, [0], allow_missing) == dry
-  expect station.observed(:rain, [0, 1], allow_missing) is none
-  expect station.observed(:low, [0, 1], allow_missing) == 1
-
-  station.record(0, reading_at(1, 1, 0.2))
-  expect station.observed(:rain, [0], allow_missing) == wet
-  expect station.observed(:rain, [0, 1], allow_missing) is none
 }
 
 test "a correction stands when the original is loaded again" {

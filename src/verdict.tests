@@ -1,15 +1,13 @@
 // Compares the verdict with its model, over seasons that are long enough to have margins.
 import random
 import time
-import ./calendar
 import ./elements { Value }
 import ./forecasts { Forecast }
 import ./gains { Gain }
 import ./ledger { Name, Site }
 import ./model_output
 import ./model_verdict { Edit }
-import ./samples { at }
-import ./stations { Reading }
+import ./samples { at, fill_station }
 
 const places: List<Text> = ["(all)", "(unnamed)", "Voss", "Ålesund"]
 const forecasters: List<Text> = ["", "(all)", "(unnamed)", "Zoe", "ann", "Åse"]
@@ -26,16 +24,7 @@ fn without_forecasts() -> Ledger {
     kept.add_place(place, Site { station: "FLO", zone_name: "UTC" })
   }
 
-  first = calendar.hour_ending(start_of(-11)) else panic("a whole hour")
-  last = calendar.hour_ending(start_of(season_days)) else panic("a whole hour")
-  for hour in first..=last {
-    kept.add_reading("FLO", hour, Reading {
-      reported: calendar.end_of(hour),
-      temperature: 0,
-      rain: 0,
-    })
-  }
-
+  fill_station(edit kept, "FLO", start_of(-11), hours: (11 + season_days) * 24 + 1, _ => (0, 0))
   kept
 }
 
