@@ -1,16 +1,14 @@
 #!/bin/sh
 # Runs a year of forecasts and readings for many places through the built program, $PROGRAM.
 set -eu
+. "$(dirname "$0")/helpers.sh"
 places=${PLACES:-100}
 
 # It's always 10 degrees and dry. Each day from 9 January is forecast 1 to 7 days ahead. The
 # automatic high is a degree too warm for each day ahead, and the edited one is 3 degrees too cold.
 # Each number of days ahead has its own forecaster.
-awk -v places="$places" 'BEGIN {
-  split("31 28 31 30 31 30 31 31 30 31 30 31", month_days)
-  for (month = 1; month <= 12; month++)
-    for (day = 1; day <= month_days[month]; day++) date[count++] = sprintf("2025-%02d-%02d", month, day)
-  date[365] = "2026-01-01"
+awk -v places="$places" "$calendar"'BEGIN {
+  calendar(date, 2025)
 
   print "place,station,zone" > "places.csv"
   print "station,hour_ending,reported,temp_c,rain_mm" > "observations.csv"
@@ -28,11 +26,6 @@ awk -v places="$places" 'BEGIN {
     }
   }
 }'
-
-# Looks for a whole line in the file out, however its columns are spaced.
-expect_line() {
-  tr -s ' ' < out | grep -xF -- "$1" > /dev/null || { echo "expected: $1"; tail out; exit 1; }
-}
 
 days=$((places * 357))
 "$PROGRAM" run ledger --places places.csv --forecasts forecasts.csv --observations observations.csv \

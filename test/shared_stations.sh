@@ -1,18 +1,15 @@
 #!/bin/sh
 # Runs the built program, $PROGRAM, on ledgers in which many places share each station.
 set -eu
+. "$(dirname "$0")/helpers.sh"
 
 # Takes a ledger's name, and its numbers of places, stations, zones, days of readings and forecast
 # days. Both kinds of day end with 2025. Each station has its own steady temperature, and it's always
 # dry. The automatic high is 2 degrees too warm, and the edited one 1.
 make_ledger() {
-  awk -v places="$2" -v stations="$3" -v zones="$4" -v observed="$5" -v forecast="$6" 'BEGIN {
+  awk -v places="$2" -v stations="$3" -v zones="$4" -v observed="$5" -v forecast="$6" "$calendar"'BEGIN {
     split("Europe/Oslo Europe/Helsinki UTC", zone)
-    split("31 28 31 30 31 30 31 31 30 31 30 31", month_days)
-    for (year = 2020; year <= 2025; year++) for (month = 1; month <= 12; month++)
-      for (day = 1; day <= month_days[month] + (month == 2 && year % 4 == 0); day++)
-        date[count++] = sprintf("%d-%02d-%02d", year, month, day)
-    date[count] = "2026-01-01"
+    count = calendar(date, 2020)
 
     print "place,station,zone" > "places.csv"
     print "place,date,source,issued,high_c,low_c,rain_percent" > "forecasts.csv"
@@ -35,11 +32,6 @@ make_ledger() {
   }'
   rm -f "$1"
   "$PROGRAM" run "$1" --places places.csv --forecasts forecasts.csv --observations observations.csv > out
-}
-
-# Looks for a whole line in the file out, however its columns are spaced.
-expect_line() {
-  tr -s ' ' < out | grep -xF -- "$1" > /dev/null || { echo "expected: $1"; tail out; exit 1; }
 }
 
 printf 'station,hour_ending,reported,temp_c,rain_mm\nS0,2025-12-15T12:00:00Z,2026-01-01T00:00:00Z,0,2\n' \
