@@ -2,7 +2,8 @@
 import time { Date }
 import ./cases { Case }
 import ./elements { Element }
-import ./ledger { Ledger, Name, Settler }
+import ./ledger { Ledger, Name }
+import ./settling { Settler }
 
 // These count cases. One is revised by a corrected reading or a newly loaded edit.
 pub data Changes { settled: Int = 0, revised: Int = 0, withdrawn: Int = 0 }

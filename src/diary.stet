@@ -37,7 +37,7 @@ fn gaps_cell(station: Station, hours: [Hour]) -> Text {
 
 pub fn text(kept: Ledger, place: Place) -> Text {
   local = place.site.local_zone()
-  station = kept.station_of(place)
+  station = kept.station_at(place.site)
   var rows: List<List<Text>> = [
     ["date", "hours", "high °C", "low °C", "rain mm", "incomplete hours"],
   ]

@@ -31,7 +31,7 @@ test "a blank cell is missing, and not zero" {
   var kept = with_oslo()
   text = "{observation_header}ENGM,1970-01-01T01:00:00Z,1970-01-01T01:00:00Z,3.5, \n"
   add_observations(edit kept, text, at("2026-02-01T00:00:00Z"))
-  station = kept.station_of(kept.places["Oslo"])
+  station = kept.station_at(kept.places["Oslo"].site)
   expect station.temperature(0) == 3.5
   expect station.rain(0) is none
 }
@@ -112,7 +112,7 @@ test "other columns are ignored, even if they share a name" {
   text = "station,hour_ending,reported,temp_c,flag,rain_mm,flag\n"
     + "ENGM,1970-01-01T01:00:00Z,1970-01-01T01:00:00Z,3.5,ok,0.4,estimated\n"
   add_observations(edit kept, text, at("2026-02-01T00:00:00Z"))
-  station = kept.station_of(kept.places["Oslo"])
+  station = kept.station_at(kept.places["Oslo"].site)
   expect station.temperature(0) == 3.5
   expect station.rain(0) == 0.4
 }

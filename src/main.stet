@@ -9,6 +9,7 @@ import ./ledger { Ledger, Name, Site }
 import ./ledger_file
 import ./report
 import ./scoreboard { Selection }
+import ./settling
 import ./standings { Grouping }
 import ./verdict
 
@@ -106,7 +107,7 @@ fn carry_out(command: Command) -> Text {
   }
 
   // Settling places one by one would go over a shared station's history for each of them.
-  claim never uses Ledger.settle
+  claim never uses settling.reference_settlements
 
   match command {
     :run(file, options) =>

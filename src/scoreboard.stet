@@ -3,8 +3,9 @@ import cli
 import time { Date }
 import ./cases { Case, Settlement, Unscored }
 import ./elements { Element }
-import ./ledger { Ledger, Name, Settler }
+import ./ledger { Ledger, Name }
 import ./scores { Reliability, Scores }
+import ./settling { Settler, reference_settlements }
 import ./stations { Allowance }
 
 pub data Selection {
@@ -66,7 +67,7 @@ pub spec fn Selection.days_at(self, kept: Ledger, name: Name, element: Element) 
   if @place is some(only) and only != name {
     []
   } else {
-    @within_dates(kept.settle(place, element, @allow_missing))
+    @within_dates(reference_settlements(kept, place, element, @allow_missing))
   }
 }
 

@@ -3,9 +3,10 @@ import time { Date }
 import ./cases { Case, Settlement }
 import ./elements { Element }
 import ./gains { Gain, Tally }
-import ./ledger { Ledger, Name, Place, Settler }
+import ./ledger { Ledger, Name, Place }
 import ./scoreboard { Selection }
 import ./scores
+import ./settling { Settler, reference_settlements }
 
 pub type Grouping = ahead | place | forecaster
 
@@ -142,7 +143,7 @@ pub fn gather(
         entry,
         name,
         place,
-        kept.settle(place, element, selection.allow_missing),
+        reference_settlements(kept, place, element, selection.allow_missing),
       )
     }
   }
