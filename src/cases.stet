@@ -215,34 +215,3 @@ pub fn settle(
 
   Settlement { cases, unscored }
 }
-
-// A day that becomes complete takes no case away, and changes none.
-pub proof fn more_weather_keeps_cases(
-  automatic: [Prediction],
-  edits: [Prediction],
-  date: Date,
-  local: Zone,
-  less: Map<Date, Value>,
-  more: Map<Date, Value>,
-) {
-  require in_issue_order(automatic) and in_issue_order(edits)
-  require every day, value in less { more.get(day) == value }
-
-  claim every case in settle(automatic, edits, date, local, less).cases {
-    settle(automatic, edits, date, local, more).cases.has(case)
-  }
-}
-
-pub proof fn same_weather_settles_alike(
-  automatic: [Prediction],
-  edits: [Prediction],
-  date: Date,
-  local: Zone,
-  one: Map<Date, Value>,
-  other: Map<Date, Value>,
-) {
-  require in_issue_order(automatic) and in_issue_order(edits)
-  require every day: Date { other.get(day) == one.get(day) }
-
-  claim settle(automatic, edits, date, local, other) == settle(automatic, edits, date, local, one)
-}

@@ -1,11 +1,13 @@
 // Works out a place's cases from the ledger. Commands do that through a Settler.
 import time { Date }
 import tzdata
-import ./calendar
+import ./calendar { Hour }
 import ./cases { Settlement }
 import ./elements { Element, Value }
 import ./ledger { Ledger, Place, Site }
 import ./stations { Allowance }
+
+part allowance_proofs
 
 // Settles one element at place after place, and works out each site's weather only once.
 pub type Settler {
@@ -99,68 +101,4 @@ pub fn reference_settlements(
   }
 
   settle_each_date(place, element, weather_at(kept, place.site, element, allow_missing))
-}
-
-// Raising the allowance never removes a case or changes its numbers.
-pub proof fn allowing_more_keeps_cases(
-  kept: Ledger,
-  place: Place,
-  element: Element,
-  fewer: Allowance,
-  more: Allowance,
-) {
-  require fewer <= more
-
-  claim if reference_settlements(kept, place, element, fewer) returns strict
-      and reference_settlements(kept, place, element, more) returns lenient {
-    strict.size == lenient.size and every at, (date, settlement) in strict {
-      lenient[at].0 == date and every case in settlement.cases { lenient[at].1.cases.has(case) }
-    }
-  }
-
-  if reference_settlements(kept, place, element, fewer) returns strict
-      and reference_settlements(kept, place, element, more) returns lenient {
-    if tzdata.load(place.site.zone_name) is some(local)
-        and kept.station(place.site.station) is some(station) {
-      stations.allowing_more_keeps_days(station, element, local, fewer, more)
-      prove every at, day in place.days.entry_list() {
-        every case in strict[at].1.cases { lenient[at].1.cases.has(case) }
-      } by {
-        cases.more_weather_keeps_cases(
-          day.value.automatic.predictions(element),
-          day.value.edited.predictions(element),
-          day.key,
-          local,
-          station.daily(element, local, fewer),
-          station.daily(element, local, more),
-        )
-      }
-    }
-  }
-}
-
-// The allowance changes nothing about rain: no case, and no count of what's awaited.
-pub proof fn rain_ignores_allowance(kept: Ledger, place: Place, allow_missing: Allowance) {
-  claim if reference_settlements(kept, place, :rain, 0) returns strict
-      and reference_settlements(kept, place, :rain, allow_missing) returns lenient {
-    lenient == strict
-  }
-
-  if reference_settlements(kept, place, :rain, 0) returns strict
-      and reference_settlements(kept, place, :rain, allow_missing) returns lenient {
-    if tzdata.load(place.site.zone_name) is some(local)
-        and kept.station(place.site.station) is some(station) {
-      stations.rain_days_ignore_allowance(station, local, allow_missing)
-      prove every at, day in place.days.entry_list() { lenient[at] == strict[at] } by {
-        cases.same_weather_settles_alike(
-          day.value.automatic.predictions(:rain),
-          day.value.edited.predictions(:rain),
-          day.key,
-          local,
-          station.daily(:rain, local, 0),
-          station.daily(:rain, local, allow_missing),
-        )
-      }
-    }
-  }
 }

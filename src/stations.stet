@@ -188,46 +188,3 @@ pub fn Station.daily(
 
   days
 }
-
-proof fn allowing_more_keeps_value(
-  station: Station,
-  element: Element,
-  hours: [Hour],
-  fewer: Allowance,
-  more: Allowance,
-) {
-  require fewer <= more
-
-  claim if station.observed(element, hours, fewer) is some(value) {
-    station.observed(element, hours, more) == value
-  }
-}
-
-pub proof fn allowing_more_keeps_days(
-  station: Station,
-  element: Element,
-  local: Zone,
-  fewer: Allowance,
-  more: Allowance,
-) {
-  require fewer <= more
-
-  claim if station.daily(element, local, fewer) returns strict
-      and station.daily(element, local, more) returns lenient {
-    every date, value in strict { lenient.get(date) == value }
-  }
-
-  if station.daily(element, local, fewer) returns strict
-      and station.daily(element, local, more) returns lenient {
-    prove every date, value in strict { lenient.get(date) == value } by {
-      allowing_more_keeps_value(station, element, calendar.hours_of(date, local), fewer, more)
-    }
-  }
-}
-
-pub proof fn rain_days_ignore_allowance(station: Station, local: Zone, allow_missing: Allowance) {
-  claim if station.daily(:rain, local, 0) returns strict
-      and station.daily(:rain, local, allow_missing) returns lenient {
-    every date: Date { lenient.get(date) == strict.get(date) }
-  }
-}
