@@ -3,6 +3,7 @@ import cli
 import io
 import system
 import ./changes
+import ./csv_file
 import ./diary
 import ./inputs
 import ./ledger { Ledger, Name, Site }
@@ -39,7 +40,7 @@ Rows is cli.Cli { grouping as "--by" }
 // Why a command couldn't be carried out.
 data Stopped { message: Text }
 
-fn read_input(file: cli.File, add: fn([u8]) fails inputs.BadInput) {
+fn read_input(file: cli.File, add: fn([u8]) fails csv_file.BadInput) {
   contents = io.read(file.path())
   add(contents) catch e { fail Stopped { message: "{file.text()}: {e.message}" } }
 }
@@ -50,7 +51,7 @@ fn add_inputs(edit kept: Ledger, options: Run) -> Text {
   // over.
   claim if succeeds {
     io.read never failed
-      and inputs.whole_lines never failed
+      and csv_file.whole_lines never failed
       and inputs.add_places never failed
       and inputs.add_forecasts never failed
       and inputs.add_observations never failed
