@@ -1,9 +1,13 @@
 // What's forecast for a day, and the numbers that describe it.
 
-pub table Element | title: Str {
-  high            | "High temperature"
-  low             | "Low temperature"
-  rain            | "Rain"
+// What a prediction's penalty is. The mean of squared errors is the Brier score.
+pub type Scoring = absolute_error | squared_error
+
+// Rain's errors are squared, since an absolute error would reward stating only 0% or 100%.
+pub table Element | title: Str         | scoring: Scoring {
+  high            | "High temperature" | :absolute_error
+  low             | "Low temperature"  | :absolute_error
+  rain            | "Rain"             | :squared_error
 }
 
 // An element's value: degrees Celsius, or the probability of rain. Once a day has been observed,

@@ -23,15 +23,9 @@ pub fn Gain.of(case: Case, date: Date, element: Element) -> Gain {
   claim result.is_of(case, date, element)
 
   edited = case.pair.edited else panic("only an edited case has a gain")
-  before = scores.error_of(case.pair.automatic.value, case)
-  after = scores.error_of(edited.value, case)
-  amount = if element == :rain {
-    before * before - after * after
-  } else {
-    before.abs() - after.abs()
-  }
-
-  Gain { week: calendar.week_of(date), amount }
+  before = scores.penalty_of(case.pair.automatic.value, case, element)
+  after = scores.penalty_of(edited.value, case, element)
+  Gain { week: calendar.week_of(date), amount: before - after }
 }
 
 // One weather system fools many places for days, so luck is judged by each week's total.

@@ -2,46 +2,18 @@
 import unicode
 import ./cases { Case, Unscored }
 import ./elements { Element, Value }
+import ./figures
 import ./ledger { Ledger }
 import ./scoreboard { Breakdown, Scoreboard, Selection }
 import ./scores { Baselines, Errors, Frequency, Reliability, Scores }
 
-type Tenths = Decimal(1)
-pub type Hundredths = Decimal(2)
-pub type Thousandths = Decimal(3)
-
 // One line of a table of scores.
 data Line { place: Text, days_ahead: Text, scores: Scores }
 
-pub fn ratio<D: Decimal>(total: Int, count: Int) -> Text {
-  rounded = D.from_ratio(total, count, :half_up) else panic("a mean is only shown if it has cases")
-  rounded.text()
-}
-
-// The total that rivals are ranked by. Rain's is squared, since an absolute error would reward
-// stating only 0% or 100%.
-fn penalty(errors: Errors, element: Element) -> Int {
-  if element == :rain { errors.squared } else { errors.absolute }
-}
-
-pub fn with_sign(number: Str) -> Text {
-  if number.starts_with("-") { number } else { "+{number}" }
-}
-
 fn error_and_bias(errors: Errors, element: Element) -> Text {
-  (error, bias) = if element == :rain {
-    (
-      ratio<Thousandths>(errors.squared, errors.cases * 10_000),
-      ratio<Tenths>(errors.signed, errors.cases),
-    )
-  } else {
-    (
-      ratio<Hundredths>(errors.absolute, errors.cases * 100),
-      ratio<Hundredths>(errors.signed, errors.cases * 100),
-    )
-  }
-
-  "{error} {"({with_sign(bias)})".pad_start(7)}"
+  error = figures.mean_score(errors.penalty(element), errors.cases, element)
+  bias = figures.bias(errors.signed, errors.cases, element)
+  "{error} {"({bias})".pad_start(7)}"
 }
 
 fn baseline_cells(baselines: Baselines, element: Element) -> List<Text> {
@@ -56,14 +28,14 @@ spec fn loss(edited: [Case], element: Element, rival: fn(Case) -> Value) -> Int 
   }
 }
 
-fn verdict(totals: Scores, element: Element) -> Str {
+fn effect_of_edits(totals: Scores, element: Element) -> Str {
   spec edited = scores.edited_of(totals.counted)
   spec with_edits = loss(edited, element, case => scores.published(case))
   spec without_edits = loss(edited, element, case => case.pair.automatic.value)
   claim (result == "helped") == (with_edits < without_edits)
   claim (result == "hurt") == (with_edits > without_edits)
 
-  gain = penalty(totals.where_edited.automatic, element) - penalty(totals.edits, element)
+  gain = totals.where_edited.automatic.penalty(element) - totals.edits.penalty(element)
   if gain > 0 { "helped" } else if gain < 0 { "hurt" } else { "tied" }
 }
 
@@ -107,7 +79,7 @@ fn edited_table(board: Scoreboard, element: Element) -> Text {
     totals = line.scores
     [line.place, line.days_ahead, "{totals.edits.cases}", error_and_bias(totals.edits, element)]
       + baseline_cells(totals.where_edited, element)
-      + ["{totals.edits_closer}", "{totals.edits_further}", verdict(totals, element)]
+      + ["{totals.edits_closer}", "{totals.edits_further}", effect_of_edits(totals, element)]
   })
 
   titled_table(
@@ -133,7 +105,7 @@ fn unedited_table(board: Scoreboard, element: Element) -> Text {
 
 fn frequency_cell(frequency: Frequency) -> Text {
   if frequency.stated == 0 { return "-" }
-  percent = ratio<Tenths>(frequency.rained * 100, frequency.stated)
+  percent = figures.percentage(frequency.rained, frequency.stated)
   "{frequency.rained}/{frequency.stated} {percent.pad_start(5)}%"
 }
 

@@ -14,15 +14,15 @@ fn scores_of(contests: [(Value, Value)]) -> Scores {
 test "one large miss outweighs two small ones for rain, but not for a temperature" {
   temperature = each(Element.high, :low)
   bold_edits = scores_of([(0.4, 0), (0.4, 0.7)])
-  expect verdict(bold_edits, temperature) == "helped"
-  expect verdict(bold_edits, :rain) == "hurt"
+  expect effect_of_edits(bold_edits, temperature) == "helped"
+  expect effect_of_edits(bold_edits, :rain) == "hurt"
 
   cautious_edits = scores_of([(0, 0.4), (0.7, 0.4)])
-  expect verdict(cautious_edits, temperature) == "hurt"
-  expect verdict(cautious_edits, :rain) == "helped"
+  expect effect_of_edits(cautious_edits, temperature) == "hurt"
+  expect effect_of_edits(cautious_edits, :rain) == "helped"
 
-  expect verdict(scores_of([(0.3, 0), (0.4, 0.7)]), temperature) == "tied"
-  expect verdict(scores_of([(0.3, 0), (0.4, 0.5)]), :rain) == "tied"
+  expect effect_of_edits(scores_of([(0.3, 0), (0.4, 0.7)]), temperature) == "tied"
+  expect effect_of_edits(scores_of([(0.3, 0), (0.4, 0.5)]), :rain) == "tied"
 }
 
 test "a mean is rounded to the nearest, and a half away from 0" {

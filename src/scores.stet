@@ -1,17 +1,31 @@
 // Running scores. Totals are exact, in hundredths of a degree or of a probability.
 import ./cases { Case }
-import ./elements { Value, wet }
+import ./elements { Element, Value, wet }
 
 // One rival's totals. An error is the prediction less the observation.
 pub data Errors { cases: Int = 0, signed: Int = 0, absolute: Int = 0, squared: Int = 0 }
 
-pub fn error_of(predicted: Value, case: Case) -> Int { predicted.units - case.observed.units }
+fn error_of(predicted: Value, case: Case) -> Int { predicted.units - case.observed.units }
 
 fn Errors.add(edit self, error: Int) {
   @cases += 1
   @signed += error
   @absolute += error.abs()
   @squared += error * error
+}
+
+// The total that rivals are ranked by.
+pub fn Errors.penalty(self, element: Element) -> Int {
+  match element.scoring {
+    :absolute_error => @absolute
+    :squared_error => @squared
+  }
+}
+
+pub fn penalty_of(predicted: Value, case: Case, element: Element) -> Int {
+  var errors = Errors {}
+  errors.add(error_of(predicted, case))
+  errors.penalty(element)
 }
 
 pub spec fn miss(predicted: Value, case: Case) -> Int { predicted.units - case.observed.units }

@@ -1,9 +1,9 @@
 // Lays out the verdict on the edits for a terminal.
 import unicode
 import ./elements { Element }
+import ./figures { mean_score, with_sign }
 import ./gains { Tally }
 import ./ledger { Ledger }
-import ./report { Hundredths, Thousandths, ratio, with_sign }
 import ./scoreboard { Selection }
 import ./standings { Group, Grouping }
 
@@ -20,23 +20,15 @@ table label_of(group: Group) -> Text {
   :unnamed          => "(unnamed)"
 }
 
-fn mean(total: Int, count: Int, element: Element) -> Text {
-  if element == :rain {
-    ratio<Thousandths>(total, count * 10_000)
-  } else {
-    ratio<Hundredths>(total, count * 100)
-  }
-}
-
 fn row(element: Element, label: Str, tally: Tally) -> List<Text> {
   [
     element.name,
     label,
     "{tally.cases}",
     "{tally.by_week.size}",
-    if tally.cases > 0 { with_sign(mean(tally.total, tally.cases, element)) } else { "-" },
+    if tally.cases > 0 { with_sign(mean_score(tally.total, tally.cases, element)) } else { "-" },
     if tally.doubled_margin() is some(doubled) {
-      mean(doubled, 2 * tally.cases, element)
+      mean_score(doubled, 2 * tally.cases, element)
     } else {
       "-"
     },
