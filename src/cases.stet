@@ -61,8 +61,6 @@ fn on_time(predictions: [Prediction], day_began: Moment) -> [Prediction] {
   proved require in_issue_order(predictions)
 
   claim in_issue_order(result)
-  claim every kept in result { kept.issued <= day_began }
-  claim every given in predictions { given.issued > day_began or result.has(given) }
   claim result == predictions.filter(given => given.issued <= day_began)
   claim result.is_prefix_of(predictions)
 
@@ -83,10 +81,6 @@ fn pair_up(automatic: [Prediction], edits: [Prediction]) -> List<Pair> {
 
   claim result.size == automatic.size
   claim every at, pair in result { pair.automatic == automatic[at] }
-  claim every pair in result {
-    if pair.edited is some(edited) { edits.has(edited) }
-  }
-
   claim every pair in result {
     pair.edited == edits.last_where(edited => was_latest(pair.automatic, automatic, edited.issued))
   }
@@ -122,7 +116,7 @@ spec fn yesterday_of(pair: Pair, local: Zone, weather: Map<Date, Value>) -> Valu
 }
 
 // Settles the predictions of one element for one date. `weather` has that element's value on each
-// day that's complete.
+// day that has enough readings, as `Station.observed` judges.
 pub fn settle(
   automatic: [Prediction],
   edits: [Prediction],
@@ -133,7 +127,7 @@ pub fn settle(
   proved require in_issue_order(automatic) and in_issue_order(edits)
   spec due = due_pairs(automatic, edits, local.start_of_day(date))
 
-  // A pair is scored exactly when its day and its yesterday are both complete.
+  // A pair is scored exactly when its day and its yesterday both have weather.
   claim result.cases.map(case => case.pair)
     == due.filter(pair => weather.has(date) and yesterday_of(pair, local, weather) is not none)
   claim every case in result.cases {
@@ -146,7 +140,7 @@ pub fn settle(
       and (if case.pair.edited is some(edited) { edited.issued <= local.start_of_day(date) })
   }
 
-  // Nothing stands in for a day that's incomplete.
+  // Nothing stands in for a day that has no weather.
   claim every case in result.cases { weather.get(date) == case.observed }
   claim every case in result.cases {
     calendar.yesterday_at(case.pair.issued(), local) is some(day)

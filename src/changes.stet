@@ -5,7 +5,8 @@ import ./elements { Element }
 import ./ledger { Ledger, Name }
 import ./settling { Settler }
 
-// These count cases. One is revised by a corrected reading or a newly loaded edit.
+// These count cases. One is revised by a corrected reading, a newly loaded edit, or amending its
+// place's station or zone.
 pub data Changes { settled: Int = 0, revised: Int = 0, withdrawn: Int = 0 }
 
 // A case is known by its date, and by when its automatic forecast was issued.

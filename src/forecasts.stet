@@ -6,6 +6,10 @@ pub type Source = automatic | edited
 
 pub data Forecast { issued: Moment, high: Value?, low: Value?, rain_chance: Percent? }
 
+pub spec fn Forecast.has_high_below_low(self) -> Bool {
+  @high is some(high) and @low is some(low) and high < low
+}
+
 // What a forecast says about one element.
 pub data Prediction { issued: Moment, value: Value }
 
@@ -22,8 +26,7 @@ pub type Series { pub readonly forecasts: List<Forecast> }
   // No high below its low gets in. An older ledger may hold one already.
   claim every method {
     every stored in @forecasts {
-      (old @forecasts).has(stored)
-        or if stored.high is some(high) and stored.low is some(low) { high >= low }
+      (old @forecasts).has(stored) or not stored.has_high_below_low()
     }
   }
 
@@ -43,10 +46,7 @@ pub fn Series.add(edit self, forecast: Forecast) -> Bool {
   claim every stored in @forecasts { stored == forecast or (old @forecasts).has(stored) }
   claim fails
     == (any stored in old @forecasts { stored.issued == forecast.issued and stored != forecast }
-      or (not (old @forecasts).has(forecast)
-        and forecast.high is some(high)
-        and forecast.low is some(low)
-        and high < low))
+      or (not (old @forecasts).has(forecast) and forecast.has_high_below_low()))
   claim if succeeds {
     result == not (old @forecasts).has(forecast)
   } else {

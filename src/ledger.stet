@@ -173,7 +173,7 @@ pub fn Ledger.add_forecast(
         }
       }
       and ((old self).has_forecast(name, date, source, forecast)
-        or if forecast.high is some(high) and forecast.low is some(low) { high >= low })
+        or not forecast.has_high_below_low())
       and (source == :automatic or forecaster is none or owner is none or owner == forecaster))
 
   edit place = @places.get(name) else fail Refusal.unknown_place

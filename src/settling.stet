@@ -88,7 +88,8 @@ pub fn reference_settlements(
       )
   }
 
-  // Nothing is scored that was issued after its day began there, or whose day is incomplete there.
+  // Nothing is scored that was issued after its day began there, or whose day there lacks more
+  // readings than are allowed.
   claim every (date, settlement) in result {
     every case in settlement.cases {
       own_zone is some(there)

@@ -78,7 +78,8 @@ pub fn Station.rainfall(self, hours: [Hour]) -> Millimeters? {
   total
 }
 
-// Returns the element's value on the day that has these hours, or none if the day is incomplete.
+// Returns the element's value on the day that has these hours, or none if it has too few readings.
+// Rain needs every hour, and a high or a low may lack up to `allow_missing`.
 pub fn Station.observed(
   self,
   element: Element,
@@ -146,7 +147,7 @@ pub fn Station.dates(self, local: Zone) -> Set<Date> {
   Set.of(@readings.map((hour, _) => calendar.date_of(hour, local)))
 }
 
-// Returns the element's value on each local day that's complete.
+// Returns the element's value on each local day that has enough readings.
 pub fn Station.daily(
   self,
   element: Element,
