@@ -57,6 +57,7 @@ pub fn add_places(
   contents: [u8],
   may_amend: Bool = false,
 ) {
+  // No refusal is passed over. Each kind of file claims that, for the proof about a whole run.
   claim if succeeds {
     csv_file.whole_lines never failed and Ledger.add_place never failed
   }
